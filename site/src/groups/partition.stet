@@ -18,6 +18,17 @@ pub fn Partition.whole() -> Partition {
 
 pub fn Partition.are_together(self, a: FishId, b: FishId) -> Bool { @leaders[a] == @leaders[b] }
 
+pub fn Partition.all_leaders(self) -> List<FishId> {
+  claim every fish: FishId { result.has(fish) == (@leaders[fish] == fish) }
+
+  var found = List<FishId>()
+  for fish in 0..school_size {
+    if @leaders[fish] == fish { found.push(fish) }
+  }
+
+  found
+}
+
 pub fn Partition.members(self, leader: FishId) -> List<FishId> {
   claim every fish: FishId { result.has(fish) == (@leaders[fish] == leader) }
 
@@ -30,6 +41,14 @@ pub fn Partition.members(self, leader: FishId) -> List<FishId> {
 }
 
 pub data Link { a: FishId, b: FishId }
+
+// The link from each fish to its leader, which are enough to hold the parts together.
+pub fn Partition.links(self) -> List<Link> {
+  claim result.size == school_size
+  claim every fish: FishId { result[fish] == Link { a: fish, b: @leaders[fish] } }
+
+  List.filled_by(school_size, fish => Link { a: fish, b: @leaders[fish] })
+}
 
 // `sides` gives each fish a side, such that no link crosses from one side to another.
 pub spec fn is_clean_cut(sides: [Int; school_size], links: [Link]) -> Bool {

@@ -1,0 +1,49 @@
+// Remembers which fish have swum together during the last beat.
+import ../music/time { Tempo, beat }
+import ./partition { FishId, Partition, school_size }
+
+// The clusters that the fish were in during the step that ended at the pulse `until`.
+pub data Sighting { clusters: Partition, until: Int }
+
+pub type History { pub readonly now: Int, pub readonly sightings: List<Sighting> }
+
+// The school begins as one, so no split can be older than the history is.
+pub fn History.new() -> History {
+  History { now: 0, sightings: [Sighting { clusters: Partition.whole(), until: 0 }] }
+}
+
+pub fn History.record(edit self, clusters: Partition, tempo: Tempo) {
+  claim @now == old @now + tempo
+  claim @sightings
+    == (old @sightings).filter(sighting => @now - sighting.until < beat)
+      + [Sighting { clusters, until: @now }]
+
+  now = @now + tempo
+  @sightings.retain(sighting => now - sighting.until < beat)
+  @sightings.push(Sighting { clusters, until: now })
+  @now = now
+}
+
+pub spec fn History.have_met(self, a: FishId, b: FishId) -> Bool {
+  any sighting in @sightings { sighting.clusters.are_together(a, b) }
+}
+
+// A band is a set of fish that have met no others for a full beat.
+pub fn History.bands(self) -> Partition {
+  claim every a: FishId {
+    every b: FishId {
+      if @have_met(a, b) { result.are_together(a, b) }
+    }
+  }
+
+  // The bands are as small as they can be: any line that no cluster has lain across parts them too.
+  claim every sides: [Int; school_size] {
+    if (every sighting in @sightings {
+      every fish: FishId { sides[fish] == sides[sighting.clusters.leaders[fish]] }
+    }) {
+      every fish: FishId { sides[fish] == sides[result.leaders[fish]] }
+    }
+  }
+
+  Partition.linked_by(@sightings.flat_map(sighting => sighting.clusters.links()))
+}

@@ -1,0 +1,68 @@
+// The chords of a piece, and the playhead that goes round them.
+import json { Json }
+import ./chord { Chord }
+import ./time { Tempo, beat }
+
+pub const most_chords = 8
+
+pub type ChordBeats = Int where it is 4 | 8 | 16
+
+pub const chord_beat_choices: List<ChordBeats> = [4, 8, 16]
+
+// A progression may repeat a chord, so each has an id, by which it's followed as it's moved.
+pub type EntryId = Int where 0 <= it < most_chords
+
+pub data Entry is Json { key id: EntryId, chord: Chord }
+
+pub type Progression { pub readonly entries: List<Entry>, pub chord_beats: ChordBeats }
+  claim 1 <= @entries.size <= most_chords
+  // allow(slow-guard): there are at most eight.
+  claim every i in 0..@entries.size {
+    every j in 0..i { @entries[i].id != @entries[j].id }
+  }
+
+pub Progression is Json
+
+pub fn Progression.of(chords: [Chord], chord_beats: ChordBeats) -> Progression {
+  require 1 <= chords.size <= most_chords
+
+  Progression {
+    entries: List.filled_by(chords.size, id => Entry { id, chord: chords[id] }),
+    chord_beats,
+  }
+}
+
+// The playhead measures its way through a chord as a share of it, so it keeps its place if the
+// chords are made longer or shorter. This is a whole chord, and is the pulses in the longest.
+pub const whole_chord = 16 * beat
+
+pub data Playhead { index: Size = 0, into_chord: Int = 0 } where 0 <= into_chord < whole_chord
+
+// Takes one step, and returns true if that began the progression again. It also does that if the
+// chord that was playing has been removed from the end.
+pub fn Playhead.advance(edit self, progression: Progression, tempo: Tempo) -> Bool {
+  claim @index < progression.entries.size
+
+  reached = @into_chord + tempo * (16 / progression.chord_beats)
+  index = @index + reached / whole_chord
+  is_over = index >= progression.entries.size
+  self = Playhead {
+    index: if is_over { 0 } else { index },
+    into_chord: if @index < progression.entries.size { reached % whole_chord } else { 0 },
+  }
+
+  is_over
+}
+
+// Which chord is playing. Until its next step, the playhead may be past the end of a progression
+// that has just been shortened, and then it's about to play the first.
+pub fn Progression.entry_at(self, playhead: Playhead) -> Entry {
+  @entries[if playhead.index < @entries.size { playhead.index } else { 0 }]
+}
+
+// How many chords it is from the start of the progression.
+pub fn Playhead.position(self) -> F64 { F64(@index) + F64(@into_chord) / F64(whole_chord) }
+
+pub fn Playhead.beats_into_chord(self, progression: Progression) -> F64 {
+  F64(@into_chord * progression.chord_beats) / F64(whole_chord)
+}

@@ -1,0 +1,91 @@
+// Plays a piece a step at a time: the divers swim, the fish flee, and their groups take notes.
+import ./groups/groups { GroupId, Groups }
+import ./groups/partition { FishId }
+import ./music/choir { Choir }
+import ./music/chord { Chord }
+import ./music/progression { Playhead }
+import ./music/time { beat }
+import ./music/tone { Tone, tones_of }
+import ./piece { Diver, Piece, most_divers }
+import ./sea/school { School }
+import ./sea/vector { Vector, center_of }
+
+// The school always starts out the same, so a piece plays the same way for whoever opens it.
+const seed = 3
+
+pub type Performance {
+  pub readonly school: School,
+  pub readonly groups: Groups,
+  pub readonly choir: Choir,
+  pub readonly playhead: Playhead,
+  // How far each diver has swum, by its number.
+  laps: [F64; most_divers],
+}
+  // Every fish counts toward a voice, and a voice's size is just the fish that count toward it.
+  claim every fish: FishId {
+    any voice in @choir.voices { voice.group == @groups.of_fish[fish] }
+  }
+  claim every voice in @choir.voices {
+    0 < voice.size == @groups.of_fish.count(group => group == voice.group)
+  }
+
+pub fn Performance.new() -> Performance {
+  groups = Groups()
+  var choir = Choir()
+  choir.follow(groups.of_fish)
+  Performance {
+    school: School(seed),
+    groups,
+    choir,
+    playhead: Playhead {},
+    laps: [0.0; most_divers],
+  }
+}
+
+pub fn Performance.step(edit self, piece: Piece) {
+  // A voice that's new is made of fish that have met no others for a full beat.
+  claim every a: FishId {
+    every b: FishId {
+      is_new = not (old @choir.voices).any(voice => voice.group == @groups.of_fish[a])
+      if is_new and @groups.history.have_met(a, b) { @groups.of_fish[a] == @groups.of_fish[b] }
+    }
+  }
+
+  _ = @playhead.advance(piece.progression, piece.tempo)
+  @move_divers(piece)
+  @school.swim(piece.divers.map(diver => @position_of(diver)))
+  @groups.update(@school.clusters, piece.tempo)
+  @choir.follow(@groups.of_fish)
+}
+
+// A diver that's out of the water waits at the start, ready for its next route.
+fn Performance.move_divers(edit self, piece: Piece) {
+  for i, edit laps in @laps {
+    laps = if piece.diver(i + 1) is some(diver) { laps + laps_per_step(diver, piece) } else { 0.0 }
+  }
+}
+
+fn laps_per_step(diver: Diver, piece: Piece) -> F64 {
+  F64(if diver.is_reversed { -piece.tempo } else { piece.tempo }) / F64(diver.lap_beats * beat)
+}
+
+pub fn Performance.position_of(self, diver: Diver) -> Vector {
+  diver.route.position_at(@laps[diver.number - 1])
+}
+
+pub fn Performance.chord(self, piece: Piece) -> Chord {
+  piece.progression.entry_at(@playhead).chord
+}
+
+pub fn Performance.tones(self, piece: Piece) -> List<Tone> {
+  tones_of(@choir, @chord(piece), group => @center_of_group(group))
+}
+
+fn Performance.center_of_group(self, group: GroupId) -> Vector {
+  var positions = List<Vector>()
+  for id, fish in @school.fish {
+    if @groups.of_fish[id] == group { positions.push(fish.position) }
+  }
+
+  center_of(positions)
+}

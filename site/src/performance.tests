@@ -1,0 +1,92 @@
+import ./scenes { Scene }
+import ./sea/route
+
+fn play(edit performance: Performance, piece: Piece, seconds: Int) {
+  for _ in 0..seconds * 30 { performance.step(piece) }
+}
+
+test "with no divers, the school sings the root of each chord in turn" {
+  piece = Scene.still_water.piece()
+  var performance = Performance(), sung = List<(Int, Int)>()
+  for _ in 0..5 {
+    for tone in performance.tones(piece) { sung.push((tone.size, tone.note)) }
+    play(edit performance, piece, 8)
+  }
+
+  expect sung == [(144, 48), (144, 45), (144, 53), (144, 43), (144, 48)]
+}
+
+test "divers split the school, and it's soon in unison again once they've gone" {
+  piece = each(Scene.first_light, Scene.slow_tide, Scene.carousel, Scene.night_dive).piece()
+  var performance = Performance(), seconds = 0
+  while performance.tones(piece).size < 2 {
+    play(edit performance, piece, 1)
+    seconds += 1
+    expect seconds < 15
+  }
+
+  play(edit performance, Scene.still_water.piece(), 20)
+  expect performance.tones(piece).size == 1
+}
+
+// This goes by where the fish are, and not by the clusters that the school reports.
+test "a new voice's fish have been well clear of all the others for a beat" {
+  var piece = Scene.night_dive.piece()
+  piece.tempo = 60
+  var performance = Performance(), recent = List<List<Vector>>(), births = 0
+  for _ in 0..60 * 30 {
+    before = performance.tones(piece).map(tone => tone.group)
+    performance.step(piece)
+    recent.push(performance.school.fish.map(fish => fish.position))
+    if recent.size > 30 { _ = recent.remove(0) }
+    for tone in performance.tones(piece) {
+      if before.has(tone.group) { continue }
+      births += 1
+      expect recent.all(places => gap_round(tone.group, performance.groups, places) > 36.0)
+    }
+  }
+
+  expect births >= 10
+}
+
+fn gap_round(group: GroupId, groups: Groups, places: [Vector]) -> F64 {
+  var gap = F64.infinity()
+  for a, inside in places {
+    for b, outside in places {
+      if groups.of_fish[a] == group and groups.of_fish[b] != group {
+        gap = min(gap, inside.distance_to(outside))
+      }
+    }
+  }
+
+  gap
+}
+
+test "a tone is placed at the middle of its own fish" {
+  piece = Scene.night_dive.piece()
+  var performance = Performance()
+  play(edit performance, piece, 20)
+  expect performance.tones(piece).size > 1
+  for tone in performance.tones(piece) {
+    var offsets = Vector {}
+    for id, fish in performance.school.fish {
+      if performance.groups.of_fish[id] == tone.group { offsets += fish.position - tone.center }
+    }
+
+    expect offsets.length() < 0.001
+  }
+}
+
+test "a diver swims a lap in its beats, and can swim it backward" {
+  var piece = Scene.still_water.piece()
+  piece.add_diver(route.Route.oval(Vector { x: 600.0, y: 330.0 }, 100.0, 100.0))
+  diver = Diver { ..piece.divers[0], lap_beats: 8, is_reversed: each(false, true) }
+  piece.replace_diver(diver)
+  var performance = Performance()
+  start = performance.position_of(diver)
+  play(edit performance, piece, 2)
+  expect performance.position_of(diver).x
+    .is_near(if diver.is_reversed { 500.0 } else { 700.0 }, 2.0)
+  play(edit performance, piece, 6)
+  expect performance.position_of(diver).distance_to(start) < 0.01
+}

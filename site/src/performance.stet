@@ -2,7 +2,7 @@
 import ./groups/groups { GroupId, Groups }
 import ./groups/partition { FishId }
 import ./music/choir { Choir }
-import ./music/chord { Chord }
+import ./music/chord { Chord, Seat }
 import ./music/progression { Playhead }
 import ./music/time { beat }
 import ./music/tone { Tone, tones_of }
@@ -69,8 +69,18 @@ fn laps_per_step(diver: Diver, piece: Piece) -> F64 {
   F64(if diver.is_reversed { -piece.tempo } else { piece.tempo }) / F64(diver.lap_beats * beat)
 }
 
-pub fn Performance.position_of(self, diver: Diver) -> Vector {
+fn Performance.position_of(self, diver: Diver) -> Vector {
   diver.route.position_at(@laps[diver.number - 1])
+}
+
+// Where a diver will be in so many steps, which needn't be whole, and may be in the past.
+pub fn Performance.position_after(self, diver: Diver, piece: Piece, steps: F64) -> Vector {
+  diver.route.position_at(@laps[diver.number - 1] + steps * laps_per_step(diver, piece))
+}
+
+pub fn Performance.seat_of(self, fish: FishId) -> Seat {
+  voice = @choir.voice_of(@groups.of_fish[fish]) else panic("every fish counts toward a voice")
+  voice.seat
 }
 
 pub fn Performance.chord(self, piece: Piece) -> Chord {

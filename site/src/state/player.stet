@@ -1,0 +1,35 @@
+// Keeps the performance going in real time.
+import ../music/time { steps_per_second }
+import ../performance { Performance }
+import ./studio
+
+const step_ms = 1000.0 / F64(steps_per_second)
+
+// A hidden tab gets no frames, so a long gap counts as a short one.
+const longest_frame_ms = 250.0
+
+pub var performance = Performance()
+pub var is_playing = not Window.matches_media("(prefers-reduced-motion: reduce)")
+
+// How much of the next step has gone by. Drawings look that far ahead, so they move at every frame.
+pub var step_share = 0.0
+
+pub live tones = @performance.tones(studio.piece)
+pub live chord = @performance.chord(studio.piece)
+
+pub fn toggle_playing() { @is_playing = not @is_playing }
+
+task keep_time {
+  run while @is_playing
+
+  var last_frame = await Window.next_frame()
+  loop {
+    now = await Window.next_frame()
+    @step_share += min(now - last_frame, longest_frame_ms) / step_ms
+    last_frame = now
+    while @step_share >= 1.0 {
+      @performance.step(studio.piece)
+      @step_share -= 1.0
+    }
+  }
+}

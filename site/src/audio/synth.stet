@@ -1,0 +1,81 @@
+// Turns the choir's tones into samples. The page runs this on the browser's audio thread.
+import ../groups/groups { GroupId, GroupOfFish }
+import ../groups/partition { FishId }
+import ../music/tone { Tone }
+import ./singer { Singer, eased }
+
+// Leaves room for several voices, and their bells, to peak together.
+const headroom = 0.3
+const volume_seconds = 0.05
+
+// How hard a bell is rung as its voice is born, and when its turn comes on a beat.
+const birth_ring = 0.3
+const beat_ring = 0.28
+
+// All that the synth is told, many times a second. `beat` changes at each beat, and `volume` is
+// from 0 to 1.
+pub data Cue { tones: List<Tone>, of_fish: GroupOfFish, beat: Int, volume: F64 }
+
+// `fish` is one of the group's own. Once the group has gone, that shows which one it has joined.
+data Part { group: GroupId, fish: FishId, singer: Singer }
+
+pub type Synth {
+  sample_rate: F64,
+  parts: List<Part> = [],
+  beat: Int = 0,
+  wanted_volume: F64 = 0.0,
+  volume: F64 = 0.0,
+  mix: List<F64> = [],
+}
+
+pub fn Synth.new(sample_rate: F64) -> Synth { Synth { sample_rate } }
+
+pub fn Synth.follow(edit self, cue: Cue) {
+  @wanted_volume = cue.volume
+  for edit part in @parts { part.follow(cue) }
+  for tone in cue.tones {
+    if @parts.any(part => part.sings(tone)) { continue }
+    var singer = Singer(tone)
+    if tone.seat != 0 { singer.ring(birth_ring) }
+    @parts.push(Part { group: tone.group, fish: cue.fish_in(tone.group), singer })
+  }
+
+  if cue.beat != @beat { @ring_in_turn(cue) }
+  @beat = cue.beat
+}
+
+fn Part.sings(self, tone: Tone) -> Bool { @group == tone.group and not @singer.is_leaving }
+
+fn Part.follow(edit self, cue: Cue) {
+  if cue.tones.first_where(tone => @sings(tone)) is some(tone) {
+    @fish = cue.fish_in(tone.group)
+    return @singer.follow(tone)
+  }
+
+  joined = cue.tones.first_where(tone => tone.group == cue.of_fish[@fish])
+  @singer.merge_into(joined else panic("every fish counts toward a voice"))
+}
+
+fn Cue.fish_in(self, group: GroupId) -> FishId {
+  @of_fish.find(group) else panic("no voice is without fish")
+}
+
+// The voices take turns to mark the beat, which makes an arpeggio of whatever they're singing.
+fn Synth.ring_in_turn(edit self, cue: Cue) {
+  tone = cue.tones[cue.beat % cue.tones.size]
+  for edit part in @parts {
+    if part.sings(tone) { part.singer.ring(beat_ring * tone.loudness()) }
+  }
+}
+
+// Fills a block of samples, in which left and right take turns.
+pub fn Synth.fill(edit self, edit block: [F32]) {
+  if @mix.size != block.size { @mix = List.filled(block.size, 0.0) }
+  @mix.fill(0.0)
+  for edit part in @parts { part.singer.add_to(edit @mix, @sample_rate) }
+  @parts.retain(part => not part.singer.is_finished())
+  for i, sample in @mix {
+    @volume = eased(@volume, @wanted_volume, 0.5 / (volume_seconds * @sample_rate))
+    block[i] = F32((sample * headroom).tanh() * @volume)
+  }
+}

@@ -1,0 +1,133 @@
+// These listen to the samples themselves.
+import math { tau }
+import ../sea/vector { Vector }
+
+const rate = 24_000.0
+
+// The frequencies of C3, E4 and G3, and of a note between the first two that's not in their chord.
+const c3 = 130.81
+const e4 = 329.63
+const g3 = 196.0
+const a3 = 220.0
+
+// Each voice is its size, its note and how far across the sea it is.
+fn cue(voices: [(Size, Int, F64)], beat: Int = 0, volume: F64 = 1.0) -> Cue {
+  var of_fish: GroupOfFish = [0; 144], tones = List<Tone>(), next = 0
+  for seat, (size, note, x) in voices {
+    of_fish[next..next + size].fill(seat)
+    next += size
+    tones.push(Tone { group: seat, size, seat, note, center: Vector { x, y: 330.0 } })
+  }
+
+  Cue { tones, of_fish, beat, volume }
+}
+
+data Recording { left: List<F64> = [], right: List<F64> = [] }
+
+fn listen(edit synth: Synth, seconds: F64) -> Recording {
+  var recording = Recording {}, block = List.filled(256, F32(0.0))
+  while F64(recording.left.size) < seconds * rate {
+    synth.fill(edit block)
+    for pair in block.chunks(2) {
+      recording.left.push(F64(pair[0]))
+      recording.right.push(F64(pair[1]))
+    }
+  }
+
+  recording
+}
+
+fn settled_on(voices: [(Size, Int, F64)]) -> Synth {
+  var synth = Synth(rate)
+  synth.follow(cue(voices))
+  _ = listen(edit synth, 3.0)
+  synth
+}
+
+// The amplitude of one frequency in the samples.
+fn strength(samples: [F64], hertz: F64) -> F64 {
+  var total = Vector {}
+  for i, sample in samples {
+    window = 1.0 - (tau * F64(i) / F64(samples.size)).cos()
+    total += Vector.at_angle(tau * hertz * F64(i) / rate) * (sample * window)
+  }
+
+  2.0 * total.length() / F64(samples.size)
+}
+
+fn power(samples: [F64]) -> F64 { samples.sum(sample => sample * sample) / F64(samples.size) }
+
+test "each voice sounds its own note, and no other" {
+  var synth = settled_on([(100, 48, 600.0), (44, 64, 600.0)])
+  heard = listen(edit synth, 0.5).left
+  expect strength(heard, c3) > 0.02 and strength(heard, e4) > 0.01
+  expect strength(heard, g3) < 0.001 and strength(heard, a3) < 0.001
+}
+
+test "a group is heard on its own side" {
+  var synth = settled_on([(72, 48, 100.0), (72, 55, 1100.0)])
+  heard = listen(edit synth, 0.5)
+  expect strength(heard.left, c3) > 50.0 * strength(heard.right, c3)
+  expect strength(heard.right, g3) > 50.0 * strength(heard.left, g3)
+}
+
+test "a quarter of the fish have a quarter of the power" {
+  var large = settled_on([(108, 48, 100.0), (36, 64, 1100.0)])
+  var small = settled_on([(135, 48, 100.0), (9, 64, 1100.0)])
+  ratio = power(listen(edit large, 1.0).right) / power(listen(edit small, 1.0).right)
+  expect ratio.is_near(4.0, 0.1)
+}
+
+test "a new voice begins on its note" {
+  var synth = settled_on([(144, 48, 100.0)])
+  synth.follow(cue([(100, 48, 100.0), (44, 64, 1100.0)]))
+  heard = listen(edit synth, 0.15).right
+  expect strength(heard, e4) > 20.0 * strength(heard, a3)
+}
+
+test "a reunion slides down through the notes between, and ends in unison" {
+  var synth = settled_on([(100, 48, 600.0), (44, 64, 600.0)])
+  synth.follow(cue([(144, 48, 600.0)]))
+  _ = listen(edit synth, 0.08)
+  expect strength(listen(edit synth, 0.12).left, a3) > 0.01
+  _ = listen(edit synth, 6.0)
+  expect synth.parts.size == 1
+  expect strength(listen(edit synth, 0.5).left, e4) < 0.001
+}
+
+test "a voice slides to the group that its fish joined, which needn't have the root" {
+  var synth = settled_on([(80, 48, 100.0), (40, 55, 1100.0), (24, 64, 1100.0)])
+  synth.follow(cue([(80, 48, 100.0), (64, 55, 1100.0)]))
+  _ = listen(edit synth, 1.0)
+  expect strength(listen(edit synth, 0.3).left, c3) > 0.02
+  expect synth.parts.size == 3 and strength(listen(edit synth, 0.3).right, c3) < 0.0005
+}
+
+test "the voices take turns to ring on the beat, an octave up" {
+  var synth = settled_on([(72, 48, 100.0), (72, 55, 1100.0)]), unrung = copy synth
+  synth.follow(cue([(72, 48, 100.0), (72, 55, 1100.0)], beat: 1))
+  (rung, plain) = (listen(edit synth, 0.3), listen(edit unrung, 0.3))
+  expect rung.left == plain.left
+  bell = List.filled_by(rung.right.size, i => rung.right[i] - plain.right[i])
+  expect strength(bell, 2.0 * g3) > 0.02
+}
+
+test "nothing clicks when everything changes at once, or when the sound is turned off" {
+  var synth = settled_on([(144, 43, 100.0)]), heard = listen(edit synth, 0.1).left
+  for next in [
+    cue([(72, 50, 1100.0), (72, 55, 100.0)], beat: 1),
+    cue([(144, 48, 100.0)], volume: 0.0),
+  ] {
+    synth.follow(next)
+    heard.extend(listen(edit synth, 0.6).left)
+  }
+
+  for i in 1..heard.size { expect (heard[i] - heard[i - 1]).abs() < 0.04 }
+  expect power(listen(edit synth, 0.1).left) < 1e-10
+}
+
+test "a voice for every fish doesn't overload the speaker" {
+  var synth = Synth(rate)
+  synth.follow(cue(List.filled(144, (1, 64, 100.0))))
+  expect listen(edit synth, 0.1).left.all(sample => sample.abs() <= 1.0)
+}

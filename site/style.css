@@ -7,6 +7,7 @@
   --background: #04141f;
   --card: #0a2130;
   --popover: #0d2939;
+  --secondary: #143444;
   --muted: #12313f;
   --accent: #163a4b;
   --border: #1a3b4c;
@@ -15,8 +16,25 @@
 
 .instrument {
   display: grid;
-  grid-template: auto minmax(0, 1fr) / minmax(0, 1fr);
+  grid-template: auto minmax(0, 1fr) / minmax(0, 1fr) 18.5rem;
   gap: 0.75rem;
   height: 100dvh;
   padding: 0.75rem 1rem 1rem;
 }
+
+.instrument > header { grid-column: 1 / -1; }
+.instrument > aside { display: grid; grid-template: minmax(6rem, 1fr) auto / 100%; gap: 0.75rem; min-height: 0; }
+
+.panel {
+  display: flex;
+  flex-direction: column;
+  gap: 0.4rem;
+  min-height: 0;
+  padding: 0.7rem 0.9rem;
+  border-radius: 14px;
+  background: var(--card);
+}
+
+.panel > header { display: flex; align-items: center; justify-content: space-between; gap: 0.4rem 0.9rem; }
+.panel > header p { margin: 0; color: var(--muted-foreground); font-size: 0.8rem; }
+.panel h2 { margin: 0; font-size: 1.1rem; font-style: italic; font-weight: 500; letter-spacing: 0; }

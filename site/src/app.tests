@@ -23,3 +23,27 @@ test "Pause holds everything still" {
   wait(1s)
   expect tab.attribute(css(".note-tag"), "style") != place
 }
+
+test "the list gives each voice's note and size, and the sizes add up to the school" {
+  tab = open_tab("/")
+  tab.set_frame_rate(5)
+  expect tab.is_visible("Unison on Dadd9") and tab.texts(css(".voices li")) == ["D3 root 144 fish"]
+  wait(16s)
+  expect tab.is_visible("4 groups on Gmaj7")
+  expect tab.texts(css(".voices b")) == ["G2", "B3", "F♯4", "D4"]
+  expect tab.texts(css(".voices small")) == ["root", "third", "seventh", "fifth"]
+  sizes = tab.texts(css(".voices .size")).map(text => text.cut(' ').0.to_int() else 0)
+  expect sizes.sum() == 144 and sizes.max() == sizes[0]
+  expect tab.name_of(css(".voices li:nth-child(3) .stage")) == "on the right"
+  expect tab.name_of(css(".voices li:nth-child(4) .stage")) == "on the left"
+}
+
+test "Listen starts a sea that's paused, and Mute leaves it swimming" {
+  tab = open_tab("/")
+  tab.set_frame_rate(5)
+  tab.click("Pause")
+  tab.click("Listen")
+  wait(1s)
+  tab.click("Mute")
+  expect tab.is_visible("Listen") and tab.is_visible("Pause")
+}

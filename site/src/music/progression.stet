@@ -66,3 +66,8 @@ pub fn Playhead.position(self) -> F64 { F64(@index) + F64(@into_chord) / F64(who
 pub fn Playhead.beats_into_chord(self, progression: Progression) -> F64 {
   F64(@into_chord * progression.chord_beats) / F64(whole_chord)
 }
+
+// This counts from 0.
+pub fn Playhead.beat_in_chord(self, progression: Progression) -> Int {
+  @into_chord * progression.chord_beats / whole_chord
+}

@@ -10,6 +10,8 @@ hgroup { display: flex; align-items: baseline; gap: 0.9rem; }
 h1 { margin: 0; font-size: 1.6rem; font-style: italic; font-weight: 500; letter-spacing: 0; }
 hgroup p { margin: 0; color: var(--muted-foreground); font-size: 0.875rem; }
 .tools { display: flex; align-items: center; gap: 0.3rem; }
+.volume { width: 5.5rem; margin-inline: 0.4rem; }
+.sound { min-width: 6.5rem; }
 
 @media (max-width: 1240px) {
   hgroup p { display: none; }

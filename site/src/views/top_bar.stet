@@ -1,5 +1,6 @@
 import icons { Icon }
 import ../state/player
+import ../state/speaker
 
 pub view TopBar() {
   <header>
@@ -8,15 +9,32 @@ pub view TopBar() {
       <p>"One school, one note, until your divers split it."</p>
     </hgroup>
     <div class="tools">
-      <button on.click={player.toggle_playing()}>
-        if player.is_playing {
-          <Icon name={icons.pause}/>
-          "Pause"
-        } else {
-          <Icon name={icons.play}/>
-          "Play"
-        }
-      </button>
+      <PlayButton/>
+      <SoundControls/>
     </div>
   </header>
+}
+
+view PlayButton() {
+  label = if player.is_playing { "Pause" } else { "Play" }
+
+  <button class="ghost icon" aria-label={label} data-tip={label} on.click={player.toggle_playing()}>
+    <Icon name={if player.is_playing { icons.pause } else { icons.play }}/>
+  </button>
+}
+
+view SoundControls() {
+  <input
+    type="range"
+    class="volume"
+    aria-label="Volume"
+    min="0"
+    max="100"
+    value={speaker.volume}
+    on.input={speaker.set_volume(value)}
+  />
+  <button class="sound" class.primary={not speaker.is_on} on.click={speaker.toggle()}>
+    <Icon name={if speaker.is_on { icons.volume_x } else { icons.volume_2 }}/>
+    if speaker.is_on { "Mute" } else { "Listen" }
+  </button>
 }

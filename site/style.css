@@ -38,3 +38,19 @@
 .panel > header { display: flex; align-items: center; justify-content: space-between; gap: 0.4rem 0.9rem; }
 .panel > header p { margin: 0; color: var(--muted-foreground); font-size: 0.8rem; }
 .panel h2 { margin: 0; font-size: 1.1rem; font-style: italic; font-weight: 500; letter-spacing: 0; }
+
+.buoy {
+  display: grid;
+  flex: none;
+  place-content: center;
+  width: 1.65rem;
+  height: 1.65rem;
+  min-height: 0;
+  padding: 0;
+  border: 1.5px solid #eaf6f6;
+  border-radius: 50%;
+  background: #0d3a52;
+  color: #eaf6f6;
+  font-size: 0.8rem;
+  font-weight: 600;
+}

@@ -1,10 +1,10 @@
-import test_tabs { css, open_tab, wait }
+import test_tabs { css, wait }
+import ./helpers { open_page }
 
 with test_tabs
 
 test "the school sings the root until the divers split it" {
-  tab = open_tab("/")
-  tab.set_frame_rate(5)
+  tab = open_page()
   wait(2s)
   expect tab.texts(css(".note-tag")) == ["D3"]
   wait(4s)
@@ -12,8 +12,7 @@ test "the school sings the root until the divers split it" {
 }
 
 test "Pause holds everything still" {
-  tab = open_tab("/")
-  tab.set_frame_rate(5)
+  tab = open_page()
   wait(1s)
   tab.click("Pause")
   place = tab.attribute(css(".note-tag"), "style")
@@ -25,8 +24,7 @@ test "Pause holds everything still" {
 }
 
 test "the list gives each voice's note and size, and the sizes add up to the school" {
-  tab = open_tab("/")
-  tab.set_frame_rate(5)
+  tab = open_page()
   expect tab.is_visible("Unison on Dadd9") and tab.texts(css(".voices li")) == ["D3 root 144 fish"]
   wait(16s)
   expect tab.is_visible("4 groups on Gmaj7")
@@ -39,8 +37,7 @@ test "the list gives each voice's note and size, and the sizes add up to the sch
 }
 
 test "Listen starts a sea that's paused, and Mute leaves it swimming" {
-  tab = open_tab("/")
-  tab.set_frame_rate(5)
+  tab = open_page()
   tab.click("Pause")
   tab.click("Listen")
   wait(1s)

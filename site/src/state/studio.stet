@@ -1,4 +1,83 @@
-// The piece that's being composed.
+// The piece that's being composed, and every way to change it.
+import extra/undo
+import widgets/toasts
+import ../piece { Diver, DiverNumber, LapBeats, Piece, most_divers }
 import ../scenes { Scene }
+import ../sea/route { Route }
+import ../sea/vector { Vector }
 
 pub var piece = Scene.first_light.piece()
+
+var history = undo.History<Piece>.new(max_steps: 200)
+
+// Small changes of one kind that come in a row are undone together.
+type Burst = nudges(DiverNumber)
+var burst: Burst? = none
+
+pub live can_undo = @history.can_undo()
+pub live can_redo = @history.can_redo()
+
+fn change(make_change: fn(edit Piece), as_part_of: Burst? = none) {
+  var changed = copy @piece
+  make_change(edit changed)
+  if changed == @piece { return }
+  if as_part_of is none or as_part_of != @burst { @history.record(@piece) }
+  @burst = as_part_of
+  @piece = changed
+}
+
+pub fn undo_change() {
+  @burst = none
+  @history.undo(edit @piece)
+}
+
+pub fn redo_change() {
+  @burst = none
+  @history.redo(edit @piece)
+}
+
+// Says so if there's no room.
+pub fn check_room_for_diver() -> Bool {
+  if @piece.free_number() is not none { return true }
+  toasts.show("All {most_divers} divers are in the water. Remove one to draw another route.")
+  false
+}
+
+pub fn add_diver(route: Route) {
+  if check_room_for_diver() { change(it => it.add_diver(route)) }
+}
+
+// For someone who can't draw, or doesn't want to. Each number has its own ring across the middle.
+pub fn add_circling_diver() {
+  number = @piece.free_number() else return
+  across = [600.0, 450.0, 750.0, 330.0, 870.0][number - 1]
+  add_diver(Route.oval(Vector { x: across, y: 330.0 }, 190.0, 130.0 + 20.0 * F64(number)))
+}
+
+pub fn remove_diver(number: DiverNumber) { change(it => it.remove_diver(number)) }
+
+fn change_diver(number: DiverNumber, make_change: fn(edit Diver), as_part_of: Burst? = none) {
+  var diver = @piece.diver(number) else return
+  make_change(edit diver)
+  change(it => it.replace_diver(diver), as_part_of: as_part_of)
+}
+
+pub fn move_route(number: DiverNumber, offset: Vector) {
+  change_diver(number, diver => diver.route = diver.route.moved_by(offset))
+}
+
+pub fn nudge_route(number: DiverNumber, offset: Vector) {
+  change_diver(
+    number,
+    diver => diver.route = diver.route.moved_by(offset),
+    as_part_of: :nudges(number),
+  )
+}
+
+pub fn set_lap(number: DiverNumber, beats: LapBeats) {
+  change_diver(number, diver => diver.lap_beats = beats)
+}
+
+pub fn reverse_diver(number: DiverNumber) {
+  change_diver(number, diver => diver.is_reversed = not diver.is_reversed)
+}

@@ -9,10 +9,12 @@ import ../sea/vector { sea_height, sea_width }
 import ../state/player
 import ../state/studio
 import ./reef { Reef }
+import ./routes { Routes }
 
 pub view Sea() {
   <section class="sea" aria-label="The sea">
     <Reef/>
+    <Routes/>
     <canvas aria-hidden="true" on.mount={await animate(element)}></canvas>
     for tone in player.tones { <NoteTag tone={tone}/> }
   </section>

@@ -1,6 +1,7 @@
 import icons { Icon }
 import ../state/player
 import ../state/speaker
+import ../state/studio
 
 pub view TopBar() {
   <header>
@@ -9,18 +10,25 @@ pub view TopBar() {
       <p>"One school, one note, until your divers split it."</p>
     </hgroup>
     <div class="tools">
-      <PlayButton/>
+      <Tool label="Undo" disabled={not studio.can_undo} on.click={studio.undo_change()}>
+        <Icon name={icons.undo_2}/>
+      </Tool>
+      <Tool label="Redo" disabled={not studio.can_redo} on.click={studio.redo_change()}>
+        <Icon name={icons.redo_2}/>
+      </Tool>
+      <Tool
+        label={if player.is_playing { "Pause" } else { "Play" }}
+        on.click={player.toggle_playing()}
+      >
+        <Icon name={if player.is_playing { icons.pause } else { icons.play }}/>
+      </Tool>
       <SoundControls/>
     </div>
   </header>
 }
 
-view PlayButton() {
-  label = if player.is_playing { "Pause" } else { "Play" }
-
-  <button class="ghost icon" aria-label={label} data-tip={label} on.click={player.toggle_playing()}>
-    <Icon name={if player.is_playing { icons.pause } else { icons.play }}/>
-  </button>
+view Tool(label: Str, children: view(), ...button) {
+  <button class="ghost icon" aria-label={label} data-tip={label} ...>children()</button>
 }
 
 view SoundControls() {

@@ -1,0 +1,23 @@
+import test_tabs { BrowserTab, css, open_tab }
+
+// Few frames make a test quick, and the performance takes the same steps at any rate.
+pub fn open_page(address: Str = "/") -> BrowserTab {
+  tab = open_tab(address)
+  tab.set_frame_rate(5)
+  tab
+}
+
+pub fn diver_numbers(tab: BrowserTab) -> List<Text> { tab.texts(css(".divers .buoy")) }
+
+// Presses at the first point of the sea, and drags through the others without letting go.
+pub fn drag_through(tab: BrowserTab, points: [(Int, Int)]) {
+  for i, (x, y) in points {
+    tab.point_at(css(".routes"), F64(x) * sea_scale(tab).0, F64(y) * sea_scale(tab).1)
+    if i == 0 { tab.pointer_down() }
+  }
+}
+
+pub fn sea_scale(tab: BrowserTab) -> (F64, F64) {
+  box = tab.bounding_box(css(".routes"))
+  (box.width / 1200.0, box.height / 660.0)
+}

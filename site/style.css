@@ -4,6 +4,10 @@
 
 :root {
   --font-heading: "Iowan Old Style", "Palatino Linotype", Palatino, Georgia, serif;
+}
+
+/* The page is under water, so it's always dark. */
+:root:has(.instrument) {
   --background: #04141f;
   --card: #0a2130;
   --popover: #0d2939;
@@ -11,18 +15,19 @@
   --muted: #12313f;
   --accent: #163a4b;
   --border: #1a3b4c;
+  --input: #4f7485;
   --muted-foreground: #9db9c2;
 }
 
 .instrument {
   display: grid;
-  grid-template: auto minmax(0, 1fr) / minmax(0, 1fr) 18.5rem;
+  grid-template: auto minmax(0, 1fr) auto / minmax(0, 1fr) 18.5rem;
   gap: 0.75rem;
   height: 100dvh;
   padding: 0.75rem 1rem 1rem;
 }
 
-.instrument > header { grid-column: 1 / -1; }
+.instrument > header, .instrument > .score { grid-column: 1 / -1; }
 .instrument > aside { display: grid; grid-template: minmax(6rem, 1fr) auto / 100%; gap: 0.75rem; min-height: 0; }
 
 .panel {
@@ -37,7 +42,7 @@
 
 .panel > header { display: flex; align-items: center; justify-content: space-between; gap: 0.4rem 0.9rem; }
 .panel > header p { margin: 0; color: var(--muted-foreground); font-size: 0.8rem; }
-.panel h2 { margin: 0; font-size: 1.1rem; font-style: italic; font-weight: 500; letter-spacing: 0; }
+.panel h2 { margin: 0; font: italic 500 1.2rem var(--font-heading); letter-spacing: 0; }
 
 .buoy {
   display: grid;

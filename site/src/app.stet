@@ -2,6 +2,7 @@ import widgets/toasts
 import widgets/tooltips
 import ./views/divers { Divers }
 import ./views/routes { cancel_gesture }
+import ./views/score { Score }
 import ./views/sea { Sea }
 import ./views/top_bar { TopBar }
 import ./views/voices { Voices }
@@ -11,6 +12,7 @@ view Page() {
     <TopBar/>
     <Sea/>
     <aside><Voices/><Divers/></aside>
+    <Score/>
     <toasts.ToastList/>
     <tooltips.Tooltips/>
   </main>

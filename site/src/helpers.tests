@@ -21,3 +21,5 @@ pub fn sea_scale(tab: BrowserTab) -> (F64, F64) {
   box = tab.bounding_box(css(".routes"))
   (box.width / 1200.0, box.height / 660.0)
 }
+
+pub fn chord_names(tab: BrowserTab) -> List<Text> { tab.texts(css(".chord")) }

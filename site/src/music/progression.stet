@@ -32,6 +32,37 @@ pub fn Progression.of(chords: [Chord], chord_beats: ChordBeats) -> Progression {
   }
 }
 
+pub fn Progression.is_full(self) -> Bool { @entries.size == most_chords }
+
+// The new chord is a fourth above the last, which is the smoothest way for a chord to lead on.
+pub fn Progression.add_chord(edit self) {
+  if @is_full() { return }
+  last = @entries[@entries.size - 1].chord
+  for id in 0..most_chords {
+    if @entries.any(entry => entry.id == id) { continue }
+    return @entries.push(Entry { id, chord: Chord { ..last, root: (last.root + 5) % 12 } })
+  }
+}
+
+pub fn Progression.set_chord(edit self, id: EntryId, chord: Chord) {
+  at = @find(id) else return
+  @entries[at].chord = chord
+}
+
+// The only chord can't be removed, since the school has to have something to sing.
+pub fn Progression.remove(edit self, id: EntryId) {
+  at = @find(id) else return
+  if @entries.size > 1 { _ = @entries.remove(at) }
+}
+
+pub fn Progression.move(edit self, id: EntryId, to: Size) {
+  from = @find(id) else return
+  entry = @entries.remove(from)
+  @entries.insert(min(to, @entries.size), entry)
+}
+
+fn Progression.find(self, id: EntryId) -> Size? { @entries.find_where(entry => entry.id == id) }
+
 // The playhead measures its way through a chord as a share of it, so it keeps its place if the
 // chords are made longer or shorter. This is a whole chord, and is the pulses in the longest.
 pub const whole_chord = 16 * beat

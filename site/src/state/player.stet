@@ -16,6 +16,7 @@ pub var step_share = 0.0
 
 pub live tones = @performance.tones(studio.piece)
 pub live chord = @performance.chord(studio.piece)
+pub live entry_id = studio.piece.progression.entry_at(@performance.playhead).id
 pub live beat = @performance.playhead.beat_in_chord(studio.piece.progression)
 
 pub fn toggle_playing() { @is_playing = not @is_playing }

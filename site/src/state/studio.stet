@@ -1,6 +1,9 @@
 // The piece that's being composed, and every way to change it.
 import extra/undo
 import widgets/toasts
+import ../music/chord { Chord }
+import ../music/progression { ChordBeats, EntryId }
+import ../music/time { Tempo }
 import ../piece { Diver, DiverNumber, LapBeats, Piece, most_divers }
 import ../scenes { Scene }
 import ../sea/route { Route }
@@ -11,7 +14,7 @@ pub var piece = Scene.first_light.piece()
 var history = undo.History<Piece>.new(max_steps: 200)
 
 // Small changes of one kind that come in a row are undone together.
-type Burst = nudges(DiverNumber)
+type Burst = nudges(DiverNumber) | tempo_changes
 var burst: Burst? = none
 
 pub live can_undo = @history.can_undo()
@@ -81,3 +84,10 @@ pub fn set_lap(number: DiverNumber, beats: LapBeats) {
 pub fn reverse_diver(number: DiverNumber) {
   change_diver(number, diver => diver.is_reversed = not diver.is_reversed)
 }
+
+pub fn add_chord() { change(it => it.progression.add_chord()) }
+pub fn set_chord(id: EntryId, chord: Chord) { change(it => it.progression.set_chord(id, chord)) }
+pub fn move_chord(id: EntryId, to: Size) { change(it => it.progression.move(id, to)) }
+pub fn remove_chord(id: EntryId) { change(it => it.progression.remove(id)) }
+pub fn set_chord_beats(beats: ChordBeats) { change(it => it.progression.chord_beats = beats) }
+pub fn set_tempo(tempo: Tempo) { change(it => it.tempo = tempo, as_part_of: :tempo_changes) }

@@ -14,15 +14,27 @@ b { font: 600 1.05rem var(--font-heading); white-space: nowrap; }
 small { color: var(--muted-foreground); }
 .size { color: var(--foreground); font-size: 0.8rem; font-variant-numeric: tabular-nums; text-align: end; }
 
-/* The line runs from the left speaker to the right, and the spot is as large as the voice is loud. */
-.stage { position: relative; height: 1px; margin-inline: 0.7rem; background: #2c5366; }
+/* The stage runs from the left speaker to the right, and the spot is as large as the voice is loud. */
+.stage { position: relative; height: 1.3rem; margin-inline: 0.9rem; }
+
+.stage::before {
+  content: "L R";
+  position: absolute;
+  inset: 0 -0.9rem;
+  padding-inline: 0.35rem;
+  border-radius: 0.3rem;
+  background: var(--background);
+  color: #6d8f9d;
+  font-size: 0.6rem;
+  line-height: 1.3rem;
+  text-align-last: justify;
+}
 
 .spot {
   position: absolute;
-  width: 1.5rem;
-  height: 1.5rem;
-  margin: -0.75rem;
-  border-radius: 50%;
-  background: currentColor;
+  width: 3rem;
+  height: 100%;
+  margin-left: -1.5rem;
+  background: radial-gradient(closest-side, currentColor 35%, transparent);
   transition: left 0.2s linear, scale 0.4s;
 }

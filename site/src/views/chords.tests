@@ -1,0 +1,66 @@
+import test_tabs { BrowserTab, css, wait }
+import ../helpers { chord_names, open_page }
+
+with test_tabs
+
+fn open_chord(tab: BrowserTab, name: Str) { tab.click(css(".chord", text: name)) }
+
+fn playing(tab: BrowserTab) -> List<Text> { tab.texts(css(`.chord[aria-current="true"]`)) }
+
+test "a chord that's rewritten while it plays is sung at once" {
+  tab = open_page()
+  open_chord(tab, "Dadd9")
+  tab.click("Minor 7")
+  tab.click("C♯")
+  expect tab.is_visible("C♯ · E · B · G♯")
+  expect chord_names(tab) == ["C♯m7", "Bm7", "Gmaj7", "Asus4"]
+  expect tab.texts(css(".voices li")) == ["C♯3 root 144 fish"]
+}
+
+test "the tempo and the chords' length set when the next chord comes" {
+  tab = open_page()
+  tab.type("Tempo", "40")
+  tab.type("Length of a chord", "4 beats a chord")
+  expect tab.is_visible("40 bpm")
+  wait(5s)
+  expect playing(tab) == ["Dadd9"] and tab.count(css(".struck")) == 4
+  wait(2s)
+  expect playing(tab) == ["Bm7"] and tab.count(css(".struck")) == 1
+}
+
+test "sliding the tempo is one step to undo" {
+  tab = open_page()
+  for tempo in ["70", "80", "90"] { tab.type("Tempo", tempo) }
+  tab.click("Undo")
+  expect tab.value("Tempo") == "66" and tab.is_disabled("Undo")
+}
+
+test "chords can be added until there are eight" {
+  tab = open_page()
+  for _ in 0..4 { tab.click("Add chord") }
+  expect chord_names(tab)[3..] == ["Asus4", "Dsus4", "Gsus4", "Csus4", "Fsus4"]
+  expect tab.is_disabled("Add chord")
+}
+
+test "every chord but one can be removed, even the one that's playing while it's paused" {
+  tab = open_page()
+  wait(8s)
+  tab.click("Pause")
+  expect playing(tab) == ["Bm7"]
+  for name in ["Asus4", "Gmaj7", "Bm7"] {
+    open_chord(tab, name)
+    tab.click("Remove chord")
+  }
+
+  expect playing(tab) == ["Dadd9"] and tab.texts(css(".voices b"))[0] == "D3"
+  open_chord(tab, "Dadd9")
+  expect tab.is_disabled("Remove chord")
+}
+
+test "a chord can be moved along the progression" {
+  tab = open_page()
+  tab.press_in("Move Dadd9", "space")
+  for key in ["right", "right", "space"] { tab.press(key) }
+  expect chord_names(tab) == ["Bm7", "Gmaj7", "Dadd9", "Asus4"]
+  expect tab.texts(css(".voices b")) == ["B2"]
+}

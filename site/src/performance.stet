@@ -1,12 +1,13 @@
 // Plays a piece a step at a time: the divers swim, the fish flee, and their groups take notes.
 import ./groups/groups { GroupId, Groups }
-import ./groups/partition { FishId }
-import ./music/choir { Choir }
-import ./music/chord { Chord, Seat }
+import ./groups/partition { FishId, school_size }
+import ./music/choir { Choir, Voice }
+import ./music/chord { Chord }
 import ./music/progression { Playhead }
 import ./music/time { beat }
 import ./music/tone { Tone, tones_of }
 import ./piece { Diver, Piece, most_divers }
+import ./score/braid { Braid }
 import ./sea/school { School }
 import ./sea/vector { Vector, center_of }
 
@@ -18,6 +19,7 @@ pub type Performance {
   pub readonly groups: Groups,
   pub readonly choir: Choir,
   pub readonly playhead: Playhead,
+  pub readonly braid: Braid,
   // How far each diver has swum, by its number.
   laps: [F64; most_divers],
 }
@@ -38,6 +40,7 @@ pub fn Performance.new() -> Performance {
     groups,
     choir,
     playhead: Playhead {},
+    braid: Braid(),
     laps: [0.0; most_divers],
   }
 }
@@ -51,11 +54,15 @@ pub fn Performance.step(edit self, piece: Piece) {
     }
   }
 
-  _ = @playhead.advance(piece.progression, piece.tempo)
+  if @playhead.advance(piece.progression, piece.tempo) { @braid.start_line() }
   @move_divers(piece)
   @school.swim(piece.divers.map(diver => @position_of(diver)))
   @groups.update(@school.clusters, piece.tempo)
   @choir.follow(@groups.of_fish)
+  if @braid.is_due(@playhead.position(), piece.progression.entries.size) {
+    voices = List.filled_by(school_size, fish => @voice_of(fish))
+    @braid.add_stitch(@playhead.position(), @chord(piece), voices)
+  }
 }
 
 // A diver that's out of the water waits at the start, ready for its next route.
@@ -78,9 +85,8 @@ pub fn Performance.position_after(self, diver: Diver, piece: Piece, steps: F64) 
   diver.route.position_at(@laps[diver.number - 1] + steps * laps_per_step(diver, piece))
 }
 
-pub fn Performance.seat_of(self, fish: FishId) -> Seat {
-  voice = @choir.voice_of(@groups.of_fish[fish]) else panic("every fish counts toward a voice")
-  voice.seat
+pub fn Performance.voice_of(self, fish: FishId) -> Voice {
+  @choir.voice_of(@groups.of_fish[fish]) else panic("every fish counts toward a voice")
 }
 
 pub fn Performance.chord(self, piece: Piece) -> Chord {

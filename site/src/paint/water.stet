@@ -36,7 +36,7 @@ pub fn WaterPainter.paint(edit self, surface: Surface, frame: Frame, seconds_pas
 fn WaterPainter.fade_colors(edit self, performance: Performance, seconds: F64) {
   share = 1.0 - (-4.0 * seconds).exp()
   for id, edit color in @colors {
-    color = color.toward(seat_color(performance.seat_of(id)), share)
+    color = color.toward(seat_color(performance.voice_of(id).seat), share)
   }
 }
 

@@ -1,15 +1,18 @@
-// The chords and their timing.
+// The chords and their timing, over the braid that the fish leave.
 import icons { Icon }
 import ../music/progression { chord_beat_choices }
 import ../music/time { fastest_tempo, slowest_tempo }
 import ../state/studio
 import ./chords { Chords }
+import ./staff { Staff }
 
 pub view Score() {
   <section class="panel score">
     <header>
       <h2>"Score"</h2>
-      <p class="about">"Pick a chord to rewrite it."</p>
+      <p class="about">
+        "Every thread is a fish, at the height of its note. Pick a chord to rewrite it."
+      </p>
       <Timing/>
       <button
         class="ghost small"
@@ -21,6 +24,7 @@ pub view Score() {
       </button>
     </header>
     <Chords/>
+    <Staff/>
   </section>
 }
 

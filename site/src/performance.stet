@@ -105,3 +105,16 @@ fn Performance.center_of_group(self, group: GroupId) -> Vector {
 
   center_of(positions)
 }
+
+// A cluster that has broken away. `progress` is how much of a beat it has lasted so far.
+pub data Split { center: Vector, radius: F64, progress: F64 }
+
+pub fn Performance.splits(self) -> List<Split> {
+  @groups.waiting(@school.clusters).map(members => {
+    positions = members.map(id => @school.fish[id].position)
+    center = center_of(positions)
+    var radius = 0.0
+    for position in positions { radius = max(radius, position.distance_to(center)) }
+    Split { center, radius, progress: F64(@groups.history.time_apart(members)) / F64(beat) }
+  })
+}

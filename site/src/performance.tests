@@ -90,3 +90,16 @@ test "a diver swims a lap in its beats, and can swim it backward" {
   play(edit performance, piece, 6)
   expect performance.position_of(diver).distance_to(start) < 0.01
 }
+
+test "a split's ring has all but filled when it earns its voice" {
+  piece = Scene.first_light.piece()
+  var performance = Performance(), rings = List<Split>()
+  while performance.tones(piece).size == 1 {
+    rings = performance.splits()
+    performance.step(piece)
+  }
+
+  expect rings.size == 1 and 0.96 < rings[0].progress < 1.0
+  expect rings[0].center.distance_to(performance.tones(piece)[1].center) < 7.0
+  expect performance.splits().is_empty()
+}

@@ -56,6 +56,13 @@ pub fn Groups.update(edit self, clusters: Partition, tempo: Tempo) {
   @next_id += school_size
 }
 
+// The clusters that are apart from the bulk of their group, and are waiting for a voice.
+pub fn Groups.waiting(self, clusters: Partition) -> List<List<FishId>> {
+  clusters.all_leaders()
+    .filter(leader => main_part(@of_fish, clusters, @of_fish[leader]) != leader)
+    .map(leader => clusters.members(leader))
+}
+
 // Fish in different bands are in different groups, unless one of those bands is still settling.
 spec fn follows_bands(of_fish: GroupOfFish, bands: Partition) -> Bool {
   every a: FishId {
@@ -122,7 +129,7 @@ fn split(of_fish: GroupOfFish, bands: Partition, first_id: GroupId) -> GroupOfFi
 }
 
 fn has_broken_away(of_fish: GroupOfFish, bands: Partition, leader: FishId) -> Bool {
-  is_settled(of_fish, bands, leader) and main_band(of_fish, bands, of_fish[leader]) != leader
+  is_settled(of_fish, bands, leader) and main_part(of_fish, bands, of_fish[leader]) != leader
 }
 
 // Whether all of this fish's band is in one group. It isn't if some have just changed sides.
@@ -134,13 +141,13 @@ fn is_settled(of_fish: GroupOfFish, bands: Partition, fish: FishId) -> Bool {
   bands.members(bands.leaders[fish]).all(other => of_fish[other] == of_fish[fish])
 }
 
-// The leader of the band that has most of a group's fish, and so carries that group on.
-fn main_band(of_fish: GroupOfFish, bands: Partition, group: GroupId) -> Int {
-  claim has_member(of_fish, group, bands, result)
+// The leader of the part that has most of a group's fish, and so carries that group on.
+fn main_part(of_fish: GroupOfFish, parts: Partition, group: GroupId) -> Int {
+  claim has_member(of_fish, group, parts, result)
 
   var leaders = List<Int>()
   for fish in 0..school_size {
-    if of_fish[fish] == group { leaders.push(bands.leaders[fish]) }
+    if of_fish[fish] == group { leaders.push(parts.leaders[fish]) }
   }
 
   commonest(leaders)

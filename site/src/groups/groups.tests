@@ -81,6 +81,17 @@ test "fish that cross from one group to another don't end either" {
   }
 }
 
+test "a split waits for its voice, and its time apart counts up from the last meeting" {
+  var groups = Groups()
+  hold(edit groups, [100], 12)
+  waiting = groups.waiting(cut_at([100]))
+  expect waiting == [List.filled_by(44, i => 100 + i)]
+  expect groups.history.time_apart(waiting[0]) == 12 * 60
+  hold(edit groups, [100], 18)
+  expect groups.waiting(cut_at([100])).is_empty()
+  expect groups.history.time_apart(waiting[0]) == 30 * 60
+}
+
 type Cut = Int where 1 <= it <= 5
 type Steps = Int where 1 <= it <= 24
 

@@ -47,3 +47,14 @@ pub fn History.bands(self) -> Partition {
 
   Partition.linked_by(@sightings.flat_map(sighting => sighting.clusters.links()))
 }
+
+// For how many pulses these fish have met no others, up to a beat.
+pub fn History.time_apart(self, members: [FishId]) -> Int {
+  for sighting in reverse @sightings {
+    leaders = Set.of(members.map(fish => sighting.clusters.leaders[fish]))
+    company = sighting.clusters.leaders.count(leader => leaders.has(leader))
+    if company > members.size { return @now - sighting.until }
+  }
+
+  beat
+}

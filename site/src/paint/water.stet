@@ -4,10 +4,11 @@ import math { tau }
 import ../groups/partition { school_size }
 import ../music/time { beat }
 import ../music/tone { Tone }
-import ../performance { Performance }
+import ../performance { Performance, Split }
 import ../piece { Diver, Piece }
 import ../sea/school { step_seconds }
-import ./color { Color, deep_water, seat_color }
+import ../sea/vector { Vector }
+import ./color { Color, deep_water, foam, seat_color }
 import ./surface { Surface }
 import ./swimmers { paint_diver, paint_snapper }
 
@@ -30,6 +31,7 @@ pub fn WaterPainter.paint(edit self, surface: Surface, frame: Frame, seconds_pas
   surface.clear()
   for tone in frame.tones { paint_glow(surface, tone, frame) }
   @paint_school(surface, frame)
+  for split in frame.performance.splits() { paint_split(surface, split) }
   for diver in frame.piece.divers { paint_swimming_diver(surface, diver, frame) }
 }
 
@@ -64,6 +66,18 @@ fn paint_glow(surface: Surface, tone: Tone, frame: Frame) {
   glow.add_color_stop(1, seat_color(tone.seat).css(opacity: 0.0))
   surface.pen.fill_style = glow
   surface.pen.fill_rect(at.x - radius, at.y - radius, 2.0 * radius, 2.0 * radius)
+}
+
+// A ring is drawn round a split during the beat that it has to last.
+fn paint_split(surface: Surface, split: Split) {
+  at = surface.project(split.center)
+  reach = surface.project(Vector { x: 1.0, y: 1.0 } * (split.radius + 14.0))
+  top = -tau / 4.0
+  surface.pen.stroke_style = foam.css(opacity: 0.7 * split.progress)
+  surface.pen.line_width = 1.5
+  surface.pen.begin_path()
+  surface.pen.ellipse(at.x, at.y, reach.x, reach.y, 0, top, top + tau * split.progress)
+  surface.pen.stroke()
 }
 
 fn paint_swimming_diver(surface: Surface, diver: Diver, frame: Frame) {

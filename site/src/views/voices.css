@@ -1,4 +1,4 @@
-ol { margin: 0; padding: 0; list-style: none; overflow-y: auto; }
+ol { flex: 1; margin: 0; padding: 0; list-style: none; overflow-y: auto; }
 
 li {
   display: grid;
@@ -37,4 +37,10 @@ small { color: var(--muted-foreground); }
   margin-left: -1.5rem;
   background: radial-gradient(closest-side, currentColor 35%, transparent);
   transition: left 0.2s linear, scale 0.4s;
+}
+
+.rule { margin: 0; color: var(--muted-foreground); font-size: 0.78rem; line-height: 1.4; }
+
+@media (max-height: 760px) {
+  .rule { display: none; }
 }

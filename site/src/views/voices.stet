@@ -15,6 +15,9 @@ pub view Voices() {
     <ol tabindex="0" aria-label="Voices">
       for tone in player.tones { <VoiceRow tone={tone}/> }
     </ol>
+    <p class="rule">
+      "The largest group holds the root. A split earns a voice after a full beat, which its ring counts out."
+    </p>
   </section>
 }
 

@@ -23,3 +23,8 @@ pub fn sea_scale(tab: BrowserTab) -> (F64, F64) {
 }
 
 pub fn chord_names(tab: BrowserTab) -> List<Text> { tab.texts(css(".chord")) }
+
+pub fn pick_scene(tab: BrowserTab, title: Str) {
+  tab.click("Scenes")
+  tab.click(css(".scene", showing: title))
+}

@@ -9,6 +9,9 @@ const step_ms = 1000.0 / F64(steps_per_second)
 const longest_frame_ms = 250.0
 
 pub var performance = Performance()
+
+// This counts the performances, so that a drawing can tell when it has to begin again.
+pub var take_number = 1
 pub var is_playing = not Window.matches_media("(prefers-reduced-motion: reduce)")
 
 // How much of the next step has gone by. Drawings look that far ahead, so they move at every frame.
@@ -18,6 +21,11 @@ pub live tones = @performance.tones(studio.piece)
 pub live chord = @performance.chord(studio.piece)
 pub live entry_id = studio.piece.progression.entry_at(@performance.playhead).id
 pub live beat = @performance.playhead.beat_in_chord(studio.piece.progression)
+
+pub fn start_over() {
+  @performance = Performance()
+  @take_number += 1
+}
 
 pub fn toggle_playing() { @is_playing = not @is_playing }
 

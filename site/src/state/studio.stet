@@ -1,4 +1,5 @@
 // The piece that's being composed, and every way to change it.
+import storage
 import extra/undo
 import widgets/toasts
 import ../music/chord { Chord }
@@ -9,7 +10,10 @@ import ../scenes { Scene }
 import ../sea/route { Route }
 import ../sea/vector { Vector }
 
-pub var piece = Scene.first_light.piece()
+// Undo would erase another tab's work, so the history starts again whenever that saves.
+live saved = storage.slot("piece", Scene.first_light.piece(), on.outside_change: forget_history())
+
+pub live piece = @saved.value
 
 var history = undo.History<Piece>.new(max_steps: 200)
 
@@ -26,18 +30,27 @@ fn change(make_change: fn(edit Piece), as_part_of: Burst? = none) {
   if changed == @piece { return }
   if as_part_of is none or as_part_of != @burst { @history.record(@piece) }
   @burst = as_part_of
-  @piece = changed
+  @saved.set(changed)
 }
 
 pub fn undo_change() {
+  var earlier = copy @piece
   @burst = none
-  @history.undo(edit @piece)
+  if @history.undo(edit earlier) { @saved.set(earlier) }
 }
 
 pub fn redo_change() {
+  var later = copy @piece
   @burst = none
-  @history.redo(edit @piece)
+  if @history.redo(edit later) { @saved.set(later) }
 }
+
+fn forget_history() {
+  @history.clear()
+  @burst = none
+}
+
+pub fn open_scene(scene: Scene) { change(it => it = scene.piece()) }
 
 // Says so if there's no room.
 pub fn check_room_for_diver() -> Bool {

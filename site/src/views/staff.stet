@@ -16,7 +16,7 @@ pub view Staff() {
     for entry in entries {
       <Rules chord={entry.chord} is_playing={entry.id == player.entry_id}/>
     }
-    <canvas on.mount={await animate(element)}></canvas>
+    <canvas key={player.take_number} on.mount={await animate(element)}></canvas>
     <span class="playhead" style.left="{100.0 * across}%"></span>
   </div>
 }

@@ -1,4 +1,6 @@
 import icons { Icon }
+import widgets/menus
+import ../scenes { Scene }
 import ../state/player
 import ../state/speaker
 import ../state/studio
@@ -10,6 +12,7 @@ pub view TopBar() {
       <p>"One school, one note, until your divers split it."</p>
     </hgroup>
     <div class="tools">
+      <SceneMenu/>
       <Tool label="Undo" disabled={not studio.can_undo} on.click={studio.undo_change()}>
         <Icon name={icons.undo_2}/>
       </Tool>
@@ -25,6 +28,26 @@ pub view TopBar() {
       <SoundControls/>
     </div>
   </header>
+}
+
+view SceneMenu() {
+  <menus.Menu class="ghost">
+    view label() {
+      "Scenes"
+      <Icon name={icons.chevron_down}/>
+    }
+    for scene in Scene.all {
+      <menus.MenuItem class="scene" on.click={open(scene)}>
+        <b>{scene.title}</b>
+        <small>{scene.blurb}</small>
+      </menus.MenuItem>
+    }
+  </menus.Menu>
+}
+
+fn open(scene: Scene) {
+  studio.open_scene(scene)
+  player.start_over()
 }
 
 view Tool(label: Str, children: view(), ...button) {

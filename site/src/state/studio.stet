@@ -1,7 +1,9 @@
 // The piece that's being composed, and every way to change it.
+import router
 import storage
 import extra/undo
 import widgets/toasts
+import ../link
 import ../music/chord { Chord }
 import ../music/progression { ChordBeats, EntryId }
 import ../music/time { Tempo }
@@ -13,7 +15,10 @@ import ../sea/vector { Vector }
 // Undo would erase another tab's work, so the history starts again whenever that saves.
 live saved = storage.slot("piece", Scene.first_light.piece(), on.outside_change: forget_history())
 
-pub live piece = @saved.value
+// A piece from a link is only played, and doesn't replace the saved one until it's changed.
+pub live shared = link.piece_in(router.fragment())
+
+pub live piece = @shared else @saved.value
 
 var history = undo.History<Piece>.new(max_steps: 200)
 
@@ -28,9 +33,17 @@ fn change(make_change: fn(edit Piece), as_part_of: Burst? = none) {
   var changed = copy @piece
   make_change(edit changed)
   if changed == @piece { return }
+  if @shared is not none { adopt_shared() }
   if as_part_of is none or as_part_of != @burst { @history.record(@piece) }
   @burst = as_part_of
   @saved.set(changed)
+}
+
+// The person's own piece goes in the history, so that Undo can still reach it.
+fn adopt_shared() {
+  @history.record(@saved.value)
+  @saved.set(@piece)
+  router.replace("#")
 }
 
 pub fn undo_change() {
@@ -45,7 +58,7 @@ pub fn redo_change() {
   if @history.redo(edit later) { @saved.set(later) }
 }
 
-fn forget_history() {
+pub fn forget_history() {
   @history.clear()
   @burst = none
 }

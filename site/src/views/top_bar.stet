@@ -2,6 +2,7 @@ import icons { Icon }
 import widgets/menus
 import ../scenes { Scene }
 import ../state/player
+import ../state/sharing
 import ../state/speaker
 import ../state/studio
 
@@ -13,6 +14,9 @@ pub view TopBar() {
     </hgroup>
     <div class="tools">
       <SceneMenu/>
+      <Tool label="Copy a link to this piece" on.click={sharing.copy_link()}>
+        <Icon name={icons.link}/>
+      </Tool>
       <Tool label="Undo" disabled={not studio.can_undo} on.click={studio.undo_change()}>
         <Icon name={icons.undo_2}/>
       </Tool>

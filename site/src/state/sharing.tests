@@ -1,0 +1,45 @@
+import test_tabs { BrowserTab, css, open_tab, wait }
+import ../helpers { chord_names, diver_numbers, open_page, pick_scene }
+
+with test_tabs
+
+fn copied_link(tab: BrowserTab) -> Text {
+  tab.click("Copy a link to this piece")
+  copied = tab.copied() else panic("a link was copied")
+  expect copied.starts_with("http")
+  "/#{copied.cut('#').1 else panic("a link has a fragment")}"
+}
+
+test "a friend who opens a link gets the same piece" {
+  tab = open_page()
+  pick_scene(tab, "Carousel")
+  tab.click("Remove diver 2")
+  friend = open_tab(copied_link(tab), browser: "friend")
+  expect chord_names(friend) == ["C6", "E7", "Am7", "Fmaj7", "Dm7", "G7"]
+  expect diver_numbers(friend) == ["1", "3"] and friend.value("Tempo") == "76"
+  last_route = css(".route:last-child")
+  expect friend.attribute(last_route, "d") == tab.attribute(last_route, "d")
+}
+
+test "a link leaves one's own piece alone, and Undo reaches that even after a change" {
+  tab = open_page()
+  address = copied_link(tab)
+  pick_scene(tab, "Slow Tide")
+  tab.visit(address)
+  expect chord_names(tab).size == 4 and tab.is_disabled("Undo")
+  expect chord_names(open_page()) == ["Fmaj7", "Cadd9"]
+
+  tab.click("Add chord")
+  wait(200ms)
+  expect chord_names(tab).size == 5 and not tab.address().contains("piece")
+  tab.click("Undo")
+  expect chord_names(tab).size == 4
+  tab.click("Undo")
+  expect chord_names(tab) == ["Fmaj7", "Cadd9"]
+}
+
+test "a damaged link says so" {
+  tab = open_page(address: "/#piece=eyJkaXZl")
+  expect tab.is_visible("That link is damaged, so this is your own piece.")
+  expect chord_names(tab).size == 4
+}

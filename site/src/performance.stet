@@ -59,10 +59,14 @@ pub fn Performance.step(edit self, piece: Piece) {
   @school.swim(piece.divers.map(diver => @position_of(diver)))
   @groups.update(@school.clusters, piece.tempo)
   @choir.follow(@groups.of_fish)
-  if @braid.is_due(@playhead.position(), piece.progression.entries.size) {
-    voices = List.filled_by(school_size, fish => @voice_of(fish))
-    @braid.add_stitch(@playhead.position(), @chord(piece), voices)
-  }
+  @weave(piece)
+}
+
+fn Performance.weave(edit self, piece: Piece) {
+  (position, chord_count) = (@playhead.position(), piece.progression.entries.size)
+  if not @braid.is_due(position, chord_count) { return }
+  voices = List.filled_by(school_size, fish => @voice_of(fish))
+  @braid.add_stitch(position, chord_count, @chord(piece), voices)
 }
 
 // A diver that's out of the water waits at the start, ready for its next route.

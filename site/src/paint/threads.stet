@@ -14,7 +14,7 @@ pub data Staff { width: F64, height: F64, chord_count: Size }
 
 pub fn Staff.x_of(self, position: F64) -> F64 { @width * position / F64(@chord_count) }
 
-fn paint_stitch(pen: CanvasRenderingContext2D, staff: Staff, from: Stitch, to: Stitch) {
+pub fn paint_stitch(pen: CanvasRenderingContext2D, staff: Staff, from: Stitch, to: Stitch) {
   pen.line_width = staff.height / 170.0
   pen.line_cap = :round
   (left, right) = (staff.x_of(from.position), staff.x_of(to.position))

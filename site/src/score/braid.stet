@@ -20,7 +20,20 @@ const ply_swing = 0.055
 pub data Stitch { position: F64, chord: Chord, twist: F64, heights: List<F64>, seats: List<Seat> }
 
 // One time through the progression.
-pub data Line { number: Int, stitches: List<Stitch> = [] }
+pub data Line { number: Int, chord_count: Size = 1, stitches: List<Stitch> = [] }
+
+// The first stitch of each chord, as it was sung. The progression may have been rewritten since.
+pub fn Line.chord_changes(self) -> List<Stitch> {
+  var changes = List<Stitch>()
+  for stitch in @stitches {
+    is_same = changes.last() is some(last)
+      and last.chord == stitch.chord
+      and last.position.floor() == stitch.position.floor()
+    if not is_same { changes.push(stitch) }
+  }
+
+  changes
+}
 
 // A thread follows its note by way of `lead`, which makes it curve at both ends of a slide.
 data Thread { lead: F64, center: F64, weight: F64 }
@@ -33,6 +46,8 @@ pub type Braid {
 }
 
 pub fn Braid.new() -> Braid { Braid {} }
+
+pub fn Braid.lines(self) -> List<Line> { @finished + [@current] }
 
 pub fn Braid.start_line(edit self) {
   @finished.push(replace(edit @current, Line { number: @current.number + 1 }))
@@ -47,11 +62,18 @@ pub fn Braid.is_due(self, position: F64, chord_count: Size) -> Bool {
 }
 
 // `voices` has the voice of each fish.
-pub fn Braid.add_stitch(edit self, position: F64, chord: Chord, voices: [Voice]) {
+pub fn Braid.add_stitch(
+  edit self,
+  position: F64,
+  chord_count: Size,
+  chord: Chord,
+  voices: [Voice],
+) {
   require voices.size == school_size
 
   if @threads.is_empty() { @threads = voices.map(voice => Thread.at_rest(voice, chord)) }
   for fish, edit thread in @threads { thread.follow(Thread.at_rest(voices[fish], chord), fish) }
+  @current.chord_count = chord_count
   @twist += tau / stitches_per_turn
   @current.stitches.push(Stitch {
     position,

@@ -12,7 +12,7 @@ fn split_off(count: Size) -> List<Voice> {
 }
 
 fn weave(edit braid: Braid, voices: [Voice], stitches: Int, chord: Chord = c_major) -> Stitch {
-  for i in 0..stitches { braid.add_stitch(F64(i), chord, voices) }
+  for i in 0..stitches { braid.add_stitch(F64(i), stitches, chord, voices) }
   braid.current.stitches.last() else panic("a stitch was added")
 }
 
@@ -47,4 +47,21 @@ test "the last eight lines are kept" {
   for _ in 0..10 { braid.start_line() }
   expect braid.finished.map(line => line.number) == [4, 5, 6, 7, 8, 9, 10]
   expect braid.current.number == 11
+}
+
+test "a line names each chord as it was sung, even one that's repeated or rewritten" {
+  var braid = Braid()
+  a_minor = Chord { root: 9, quality: :minor }
+  for (position, chord) in [
+    (0.0, c_major),
+    (0.5, c_major),
+    (1.0, c_major),
+    (1.5, a_minor),
+    (1.7, a_minor),
+  ] {
+    braid.add_stitch(position, 2, chord, split_off(0))
+  }
+
+  changes = braid.current.chord_changes().map(stitch => (stitch.position, stitch.chord))
+  expect changes == [(0.0, c_major), (1.0, c_major), (1.5, a_minor)]
 }

@@ -43,3 +43,16 @@ test "a damaged link says so" {
   expect tab.is_visible("That link is damaged, so this is your own piece.")
   expect chord_names(tab).size == 4
 }
+
+test "the saved score is a picture with a line for each time through the chords" {
+  tab = open_page()
+  tab.type("Tempo", "100")
+  tab.type("Length of a chord", "4 beats a chord")
+  tab.click("Save score")
+  wait(10s)
+  tab.click("Save score")
+
+  // A PNG file gives its height at this place.
+  expect tab.downloads().map(file => file.body.be32(20)) == [610, 920]
+  expect tab.downloads()[0].name == "a-chord-of-snappers.png"
+}

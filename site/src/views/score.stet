@@ -2,6 +2,7 @@
 import icons { Icon }
 import ../music/progression { chord_beat_choices }
 import ../music/time { fastest_tempo, slowest_tempo }
+import ../state/sharing
 import ../state/studio
 import ./chords { Chords }
 import ./staff { Staff }
@@ -21,6 +22,10 @@ pub view Score() {
       >
         <Icon name={icons.plus}/>
         "Add chord"
+      </button>
+      <button class="ghost small" on.click={sharing.download_score()}>
+        <Icon name={icons.download}/>
+        "Save score"
       </button>
     </header>
     <Chords/>

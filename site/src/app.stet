@@ -1,18 +1,19 @@
 import widgets/toasts
 import widgets/tooltips
 import ./views/divers { Divers }
-import ./views/routes { cancel_gesture }
+import ./views/help { Help, hear_key }
 import ./views/score { Score }
 import ./views/sea { Sea }
 import ./views/top_bar { TopBar }
 import ./views/voices { Voices }
 
 view Page() {
-  <main class="instrument dark" on.keydown.escape={cancel_gesture()}>
+  <main class="instrument dark" on.keydown={hear_key(event)}>
     <TopBar/>
     <Sea/>
     <aside><Voices/><Divers/></aside>
     <Score/>
+    <Help/>
     <toasts.ToastList/>
     <tooltips.Tooltips/>
   </main>

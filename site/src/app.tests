@@ -1,5 +1,5 @@
 import test_tabs { css, wait }
-import ./helpers { open_page }
+import ./helpers { diver_numbers, open_page }
 
 with test_tabs
 
@@ -43,4 +43,20 @@ test "Listen starts a sea that's paused, and Mute leaves it swimming" {
   wait(1s)
   tab.click("Mute")
   expect tab.is_visible("Listen") and tab.is_visible("Pause")
+}
+
+test "the keys do what the help says" {
+  tab = open_page()
+  tab.press("?")
+  expect tab.has_text(css("dialog"), "Pause or play")
+  tab.click("Back to the sea")
+  tab.press("p")
+  expect tab.is_visible("Play")
+  tab.press("m")
+  expect tab.is_visible("Mute")
+  tab.click("Add diver")
+  tab.press("ctrl+z")
+  expect diver_numbers(tab).size == 2
+  tab.press("ctrl+shift+z")
+  expect diver_numbers(tab).size == 3
 }

@@ -1,7 +1,9 @@
 import ./scenes { Scene }
 
 test "a piece comes back from its link" {
-  for scene in Scene.all { expect piece_in(fragment_for(scene.piece())) == scene.piece() }
+  for scene in Scene.all {
+    expect piece_in(fragment_for(scene.piece())) == scene.piece()
+  }
 }
 
 test "a link that's been cut short is refused" {

@@ -33,7 +33,9 @@ fn paint_line(pen: CanvasRenderingContext2D, line: Line) {
   staff = Staff { width: line_width, height: line_height, chord_count: line.chord_count }
   pen.font = "30px Palatino, Georgia, serif"
   for stitch in line.chord_changes() { paint_bar_line(pen, staff, stitch) }
-  for i in 1..line.stitches.size { paint_stitch(pen, staff, line.stitches[i - 1], line.stitches[i]) }
+  for i in 1..line.stitches.size {
+    paint_stitch(pen, staff, line.stitches[i - 1], line.stitches[i])
+  }
 }
 
 // A name is painted on a patch of water, which covers that of a chord that was only just begun.

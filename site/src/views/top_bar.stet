@@ -5,6 +5,7 @@ import ../state/player
 import ../state/sharing
 import ../state/speaker
 import ../state/studio
+import ./help { open_help }
 
 pub view TopBar() {
   <header>
@@ -17,6 +18,7 @@ pub view TopBar() {
       <Tool label="Copy a link to this piece" on.click={sharing.copy_link()}>
         <Icon name={icons.link}/>
       </Tool>
+      <Tool label="How it works" on.click={open_help()}><Icon name={icons.circle_help}/></Tool>
       <Tool label="Undo" disabled={not studio.can_undo} on.click={studio.undo_change()}>
         <Icon name={icons.undo_2}/>
       </Tool>

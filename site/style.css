@@ -24,11 +24,12 @@
   grid-template: auto minmax(0, 1fr) auto / minmax(0, 1fr) 18.5rem;
   gap: 0.75rem;
   height: 100dvh;
+  min-height: 38rem;
   padding: 0.75rem 1rem 1rem;
 }
 
 .instrument > header, .instrument > .score { grid-column: 1 / -1; }
-.instrument > aside { display: grid; grid-template: minmax(6rem, 1fr) auto / 100%; gap: 0.75rem; min-height: 0; }
+.instrument > aside { display: grid; grid-template: minmax(10.3rem, 1fr) minmax(0, auto) / 100%; gap: 0.75rem; min-height: 0; }
 
 .panel {
   display: flex;
@@ -58,4 +59,12 @@
   color: #eaf6f6;
   font-size: 0.8rem;
   font-weight: 600;
+}
+
+/* On a phone the parts are stacked. The voices come last, since their number keeps changing. */
+@media (max-width: 760px) {
+  .instrument { display: flex; flex-direction: column; height: auto; padding-inline: 0.5rem; }
+  .instrument > .sea { aspect-ratio: 4 / 3; max-height: 85dvh; width: 100%; }
+  .instrument > aside { display: flex; flex-direction: column-reverse; order: 1; }
+  .instrument .voices { min-height: 16rem; }
 }

@@ -1,4 +1,4 @@
-import test_tabs { css, wait }
+import test_tabs { css, open_blank_tab, wait }
 import ./helpers { diver_numbers, open_page }
 
 with test_tabs
@@ -59,4 +59,27 @@ test "the keys do what the help says" {
   expect diver_numbers(tab).size == 2
   tab.press("ctrl+shift+z")
   expect diver_numbers(tab).size == 3
+}
+
+test "the fullest piece fits a phone" {
+  tab = open_page()
+  tab.resize(each(360, 800), 740)
+  for _ in 0..4 { tab.click("Add chord") }
+  for _ in 0..3 { tab.click("Add diver") }
+  expect not tab.overflows_horizontally(css("html"))
+  expect not tab.overflows_horizontally(css(".chord"))
+}
+
+test "someone who has asked for less motion finds the sea paused" {
+  tab = open_blank_tab()
+  tab.set_reduced_motion(true)
+  tab.visit("/")
+  expect tab.is_visible("Play")
+}
+
+test "nothing breaks when it's used at random" {
+  set_time_limit(3m)
+  tab = open_page()
+  tab.set_frame_rate(2)
+  tab.run_random_steps(40)
 }

@@ -1,4 +1,4 @@
-/* Each chord stands over its own stretch of the score, so the row never wraps. */
+/* Each chord stands over its own stretch of the score. */
 .chords :global(ul) { display: grid; grid-auto-flow: column; grid-auto-columns: minmax(0, 1fr); gap: 0; }
 .chords :global(li) { min-width: 0; margin: 0; padding: 0 0 0 0.1rem; gap: 0; border: 0; border-left: 1px solid var(--border); border-radius: 0; }
 
@@ -29,3 +29,18 @@
 .editor [aria-pressed="true"] { background: #ff6f61; color: #04141f; }
 footer { display: flex; align-items: center; justify-content: space-between; }
 footer p { margin: 0; font: 1rem var(--font-heading); }
+
+@media (max-width: 1100px) {
+  .chord { gap: 0.3rem; padding-inline: 0 0.3rem; }
+  .chord b { font-size: 0.9rem; }
+  .chord :global(svg) { display: none; }
+}
+
+/* A phone has no room for more than four in a row. */
+@media (max-width: 760px) {
+  .chords :global(ul) { grid-auto-flow: row; grid-template-columns: repeat(auto-fit, minmax(24%, 1fr)); }
+  .chords :global(li > button:first-child) { width: 1.4rem; min-width: 0; padding-inline: 5px; }
+  .chord { flex-direction: column; align-items: stretch; justify-content: center; gap: 0.15rem; height: 2.5rem; }
+  .chord b { font-size: 0.85rem; }
+  .beats { flex: none; gap: 1px; }
+}

@@ -1,4 +1,4 @@
-ul { display: grid; gap: 0.25rem; margin: 0; padding: 0; list-style: none; outline: none; }
+ul { display: grid; gap: 0.25rem; margin: -3px; padding: 3px; list-style: none; outline: none; overflow-y: auto; }
 li { display: flex; align-items: center; gap: 0.25rem; margin: 0; }
 select { flex: 1; min-width: 0; min-height: 1.9rem; height: 1.9rem; margin-inline: 0.3rem; padding-block: 0; }
 p { margin: 0; font-size: 0.85rem; }

@@ -36,7 +36,7 @@ pub fn hear_key(event: KeyEvent) {
 pub view Help() {
   if not @is_open { return }
   <dialog.Dialog class="help" aria-label="How it works" on.close={@is_open = false}>
-    <h2>"How it works"</h2>
+    <h2 tabindex="-1" autofocus>"How it works"</h2>
     <p>
       <b>"Draw a loop in the sea,"</b>
       " and a diver swims it in time with the music. The snappers keep clear of divers, so a route "
@@ -56,6 +56,6 @@ pub view Help() {
       " above the score. Pick one to change it, or drag its handle to move it."
     </p>
     <shortcuts.Sheet commands={commands}/>
-    <button class="primary" autofocus on.click={@is_open = false}>"Back to the sea"</button>
+    <button class="primary" on.click={@is_open = false}>"Back to the sea"</button>
   </dialog.Dialog>
 }

@@ -27,10 +27,16 @@ svg { position: absolute; inset: 0; width: 100%; height: 100%; }
 
 .hint {
   position: absolute;
+  z-index: 1;
   inset: auto 0.5rem 0.6rem;
   margin: 0;
   color: #c5dde2;
   font-size: 0.875rem;
   text-align: center;
+  text-shadow: 0 0 4px #04141f, 0 0 8px #04141f;
   pointer-events: none;
+}
+
+@media (max-width: 760px) {
+  .hint { bottom: 0.3rem; font-size: 0.75rem; }
 }

@@ -14,7 +14,7 @@ pub view Score() {
       <p class="about">
         "Every thread is a fish, at the height of its note. Pick a chord to rewrite it."
       </p>
-      <Timing/>
+      <div class="timing"><Timing/></div>
       <button
         class="ghost small"
         disabled={studio.piece.progression.is_full()}

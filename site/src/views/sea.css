@@ -33,12 +33,17 @@ canvas {
 /* A few fish would be hidden by their tag. */
 .note-tag.raised { margin-top: -2rem; }
 
+@media (max-width: 760px) {
+  .note-tag { margin-top: -1.4rem; padding: 0 0.3rem; }
+  .note-tag.raised { margin-top: -1.1rem; }
+}
+
 /* A ring spreads from a voice as it's born. */
 .note-tag::after {
   content: "";
   position: absolute;
   inset: 50% auto auto 50%;
-  width: 13rem;
+  width: min(13rem, 25vw);
   aspect-ratio: 1;
   translate: -50% -50%;
   border: 2px solid;

@@ -32,5 +32,6 @@ canvas { position: absolute; inset: 0; width: 100%; height: 100%; }
 }
 
 @media (max-width: 760px) {
+  .staff { height: 6.5rem; }
   .rules small { display: none; }
 }

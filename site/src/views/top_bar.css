@@ -19,3 +19,11 @@ hgroup p { margin: 0; color: var(--muted-foreground); font-size: 0.875rem; }
 @media (max-width: 1240px) {
   hgroup p { display: none; }
 }
+
+@media (max-width: 760px) {
+  header { justify-content: center; }
+  .tools { flex-wrap: wrap; justify-content: space-between; gap: 0; width: 100%; }
+  .volume { display: none; }
+  .sound { min-width: 5.6rem; padding-inline: 0.5rem; }
+  .scenes { gap: 0.1rem; padding-inline: 0.3rem; }
+}

@@ -37,7 +37,7 @@ pub view TopBar() {
 }
 
 view SceneMenu() {
-  <menus.Menu class="ghost">
+  <menus.Menu class="scenes ghost">
     view label() {
       "Scenes"
       <Icon name={icons.chevron_down}/>

@@ -46,6 +46,8 @@ pub fn Performance.new() -> Performance {
 }
 
 pub fn Performance.step(edit self, piece: Piece) {
+  claim @groups.history.is_next_after(old @groups.history, @school.clusters, piece.tempo)
+
   // A voice that's new is made of fish that have met no others for a full beat.
   claim every a: FishId {
     every b: FishId {
@@ -98,6 +100,16 @@ pub fn Performance.chord(self, piece: Piece) -> Chord {
 }
 
 pub fn Performance.tones(self, piece: Piece) -> List<Tone> {
+  spec playing = piece.progression.entry_at(@playhead).chord
+  claim every tone in result { playing.has(tone.note) }
+  claim every tone in result {
+    tone.size == @groups.of_fish.count(group => group == tone.group)
+  }
+
+  claim every fish: FishId {
+    any tone in result { tone.group == @groups.of_fish[fish] }
+  }
+
   tones_of(@choir, @chord(piece), group => @center_of_group(group))
 }
 

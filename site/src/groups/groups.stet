@@ -25,6 +25,8 @@ pub fn Groups.new() -> Groups {
 
 // Takes one step, in which the fish were in these clusters.
 pub fn Groups.update(edit self, clusters: Partition, tempo: Tempo) {
+  claim @history.is_next_after(old @history, clusters, tempo)
+
   // Fish that are swimming together are in one group.
   claim every a: FishId {
     every b: FishId {

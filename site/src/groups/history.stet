@@ -12,11 +12,21 @@ pub fn History.new() -> History {
   History { now: 0, sightings: [Sighting { clusters: Partition.whole(), until: 0 }] }
 }
 
+// It's one step on from `before`. It has that step's clusters, and forgets only what's a beat old.
+pub spec fn History.is_next_after(
+  self,
+  before: History,
+  clusters: Partition,
+  tempo: Tempo,
+) -> Bool {
+  @now == before.now + tempo
+    and @sightings
+      == before.sightings.filter(sighting => @now - sighting.until < beat)
+        + [Sighting { clusters, until: @now }]
+}
+
 pub fn History.record(edit self, clusters: Partition, tempo: Tempo) {
-  claim @now == old @now + tempo
-  claim @sightings
-    == (old @sightings).filter(sighting => @now - sighting.until < beat)
-      + [Sighting { clusters, until: @now }]
+  claim @is_next_after(old self, clusters, tempo)
 
   now = @now + tempo
   @sightings.retain(sighting => now - sighting.until < beat)
@@ -24,6 +34,7 @@ pub fn History.record(edit self, clusters: Partition, tempo: Tempo) {
   @now = now
 }
 
+// Whether two fish have been in the same cluster at any step of the last beat.
 pub spec fn History.have_met(self, a: FishId, b: FishId) -> Bool {
   any sighting in @sightings { sighting.clusters.are_together(a, b) }
 }

@@ -3,7 +3,7 @@ import ./music/chord { Chord, Quality }
 import ./music/progression { ChordBeats, Progression }
 import ./music/spelling { chord_name }
 import ./music/time { Tempo }
-import ./piece { Piece }
+import ./piece { DiverNumber, Piece }
 import ./sea/route { Route }
 import ./sea/vector { Vector }
 
@@ -55,6 +55,17 @@ fn chord_named(name: Str) -> Chord {
   }
 
   panic("a scene only uses chords that exist")
+}
+
+// Each diver has a different one, so that no two of them swim in step.
+pub fn ready_made_route(number: DiverNumber) -> Route {
+  match number {
+    1 => oval(600.0, 380.0, 70.0)
+    2 => oval(560.0, -80.0, 260.0)
+    3 => oval(400.0, 230.0, 130.0)
+    4 => oval(790.0, -150.0, 220.0)
+    5 => figure_of_eight(-300.0, 230.0)
+  }
 }
 
 // With a negative width, it runs counterclockwise.

@@ -92,8 +92,8 @@ fn Thread.at_rest(voice: Voice, chord: Chord) -> Thread {
 // Some threads are quicker than others, so they fan out on the way from one note to another.
 fn Thread.follow(edit self, aim: Thread, fish: FishId) {
   rate = 0.42 + 0.12 * place_in_ply(fish)
-  @lead += (aim.center - @lead) * rate
   @center += (@lead - @center) * rate
+  @lead += (aim.center - @lead) * rate
   @weight += (aim.weight - @weight) * 0.3
 }
 

@@ -13,7 +13,7 @@ const echo_level = 0.45
 var context: AudioContext? = none
 
 pub var is_on = false
-pub var volume = 80
+pub var volume = 90
 
 pub fn set_volume(percent: Int) { @volume = percent }
 

@@ -8,7 +8,7 @@ import ../music/chord { Chord }
 import ../music/progression { ChordBeats, EntryId }
 import ../music/time { Tempo }
 import ../piece { Diver, DiverNumber, LapBeats, Piece, most_divers }
-import ../scenes { Scene }
+import ../scenes { Scene, ready_made_route }
 import ../sea/route { Route }
 import ../sea/vector { Vector }
 
@@ -76,11 +76,10 @@ pub fn add_diver(route: Route) {
   if check_room_for_diver() { change(it => it.add_diver(route)) }
 }
 
-// For someone who can't draw, or doesn't want to. Each number has its own ring across the middle.
-pub fn add_circling_diver() {
+// For someone who can't draw, or doesn't want to.
+pub fn add_ready_made_diver() {
   number = @piece.free_number() else return
-  across = [600.0, 450.0, 750.0, 330.0, 870.0][number - 1]
-  add_diver(Route.oval(Vector { x: across, y: 330.0 }, 190.0, 130.0 + 20.0 * F64(number)))
+  add_diver(ready_made_route(number))
 }
 
 pub fn remove_diver(number: DiverNumber) { change(it => it.remove_diver(number)) }

@@ -10,7 +10,7 @@ pub view Divers() {
       <button
         class="ghost small"
         disabled={studio.piece.free_number() is none}
-        on.click={studio.add_circling_diver()}
+        on.click={studio.add_ready_made_diver()}
       >
         <Icon name={icons.plus}/>
         "Add diver"

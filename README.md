@@ -32,7 +32,7 @@ These hold at every step of every piece, for whatever clusters the fish are foun
 
 - **Every fish counts toward exactly one group.** Each group has one voice, whose size is the number of its fish, and the sizes add up to 144.
 - **A split earns a voice only after a full beat.** No fish in a new voice has shared a cluster with a fish outside it at any step of the last beat, even if the tempo has changed.
-- **It doesn't wait longer than that,** unless fish near it have changed groups and have yet to settle. Fish in one cluster are always in one group, and a group only ends by meeting another.
+- **It doesn't wait longer than that,** unless it, or the group that it left, has met fish of a third group within that beat. Fish in one cluster are always in one group, and a group only ends by meeting another.
 - **Every voice is given a note of the current chord,** whether it's new or old. The largest group is given the root, and no other is.
 - A list of close neighbors gives the right clusters: linked fish are together, and no others are.
 

@@ -60,8 +60,9 @@ pub fn Groups.update(edit self, clusters: Partition, tempo: Tempo) {
 
 // The clusters that are apart from the bulk of their group, and are waiting for a voice.
 pub fn Groups.waiting(self, clusters: Partition) -> List<List<FishId>> {
+  mains = main_parts(@of_fish, clusters)
   clusters.all_leaders()
-    .filter(leader => main_part(@of_fish, clusters, @of_fish[leader]) != leader)
+    .filter(leader => mains[@of_fish[leader]] != leader)
     .map(leader => clusters.members(leader))
 }
 
@@ -107,7 +108,8 @@ fn main_group(of_fish: GroupOfFish, clusters: Partition, leader: FishId) -> Grou
   commonest(clusters.members(leader).map(fish => of_fish[fish]))
 }
 
-// Makes a new group of each band that has broken away, with ids from `first_id` up.
+// Makes a new group of each settled band that's apart from the bulk of its group. The new ids are
+// from `first_id` up.
 fn split(of_fish: GroupOfFish, bands: Partition, first_id: GroupId) -> GroupOfFish {
   proved require every fish: FishId { of_fish[fish] < first_id }
   claim every fish: FishId {
@@ -121,29 +123,62 @@ fn split(of_fish: GroupOfFish, bands: Partition, first_id: GroupId) -> GroupOfFi
   claim every fish: FishId { result.has(of_fish[fish]) }
   claim follows_bands(result, bands)
 
-  leaving = bands.all_leaders().filter(leader => has_broken_away(of_fish, bands, leader))
+  mains = main_parts(of_fish, bands)
+  settled = settled_bands(of_fish, bands)
   var parted = of_fish
   for fish, leader in bands.leaders {
-    if leaving.has(leader) { parted[fish] = first_id + leader }
+    if settled[leader] and mains[of_fish[fish]] != leader { parted[fish] = first_id + leader }
+  }
+
+  // Each group lives on in its main band, which is the only settled band that stays in it.
+  prove every fish: FishId {
+    has_member(parted, of_fish[fish], bands, mains[of_fish[fish]])
   }
 
   parted
 }
 
-fn has_broken_away(of_fish: GroupOfFish, bands: Partition, leader: FishId) -> Bool {
-  is_settled(of_fish, bands, leader) and main_part(of_fish, bands, of_fish[leader]) != leader
+// This is true at the leader of each band that's settled.
+fn settled_bands(of_fish: GroupOfFish, bands: Partition) -> List<Bool> {
+  claim result.size == school_size
+  claim every fish: FishId {
+    result[bands.leaders[fish]] == is_settled(of_fish, bands, fish)
+  }
+
+  var settled = List.filled(school_size, true)
+  for fish, leader in bands.leaders {
+    invariant settled.size == school_size and every band: FishId {
+      settled[band] == every done in 0..fish {
+        bands.leaders[done] != band or of_fish[done] == of_fish[band]
+      }
+    }
+
+    if of_fish[fish] != of_fish[leader] { settled[leader] = false }
+  }
+
+  settled
 }
 
 // Whether all of this fish's band is in one group. It isn't if some have just changed sides.
-fn is_settled(of_fish: GroupOfFish, bands: Partition, fish: FishId) -> Bool {
-  claim result == every other: FishId {
+spec fn is_settled(of_fish: GroupOfFish, bands: Partition, fish: FishId) -> Bool {
+  every other: FishId {
     if bands.are_together(fish, other) { of_fish[other] == of_fish[fish] }
   }
-
-  bands.members(bands.leaders[fish]).all(other => of_fish[other] == of_fish[fish])
 }
 
-// The leader of the part that has most of a group's fish, and so carries that group on.
+// For each group, the leader of the part that has most of its fish, and so carries it on.
+fn main_parts(of_fish: GroupOfFish, parts: Partition) -> Map<GroupId, Int> {
+  claim every fish: FishId { result.has(of_fish[fish]) }
+  claim every group, leader in result { has_member(of_fish, group, parts, leader) }
+
+  var mains = Map<GroupId, Int>()
+  for group in of_fish {
+    if not mains.has(group) { mains[group] = main_part(of_fish, parts, group) }
+  }
+
+  mains
+}
+
 fn main_part(of_fish: GroupOfFish, parts: Partition, group: GroupId) -> Int {
   claim has_member(of_fish, group, parts, result)
 

@@ -2,6 +2,7 @@
 // Page tests can't hear. This opens the built site in Chromium, in real time, and listens to what
 // reaches the speakers.
 import { spawn } from "node:child_process"
+import { once } from "node:events"
 import { mkdtempSync, readFileSync, rmSync } from "node:fs"
 import { createServer } from "node:http"
 import { tmpdir } from "node:os"
@@ -18,7 +19,7 @@ function serve(folder) {
     } catch {
       response.writeHead(404).end()
     }
-  }).listen(Number(process.env.PORT), "127.0.0.1")
+  }).listen(0, "127.0.0.1")
 }
 
 function launch(profile) {
@@ -74,12 +75,12 @@ function installEar() {
   }
 }
 
-async function listen(send) {
+async function listen(send, address) {
   const { targetId } = await send("Target.createTarget", { url: "about:blank" })
   const { sessionId } = await send("Target.attachToTarget", { targetId, flatten: true })
   await send("Page.enable", {}, sessionId)
   await send("Page.addScriptToEvaluateOnNewDocument", { source: `(${installEar})()` }, sessionId)
-  await send("Page.navigate", { url: `http://127.0.0.1:${process.env.PORT}/` }, sessionId)
+  await send("Page.navigate", { url: address }, sessionId)
 
   async function until(expression, expected) {
     let found
@@ -105,11 +106,13 @@ async function listen(send) {
 
 const profile = mkdtempSync(join(tmpdir(), "snappers-"))
 const server = serve(process.env.SITE)
+await once(server, "listening")
+const address = `http://127.0.0.1:${server.address().port}/`
 const chromium = launch(profile)
 const closed = new Promise(resolve => chromium.on("close", resolve))
 try {
   const stopped = closed.then(() => Promise.reject(new Error("Chromium stopped")))
-  await Promise.race([listen(connect(chromium)), stopped])
+  await Promise.race([listen(connect(chromium), address), stopped])
 } finally {
   chromium.kill()
   await closed

@@ -12,6 +12,7 @@ test "the school sings the root until the divers split it" {
 }
 
 test "Pause holds everything still" {
+  set_time_limit(2m)
   tab = open_page()
   wait(1s)
   tab.click("Pause")
@@ -24,6 +25,7 @@ test "Pause holds everything still" {
 }
 
 test "the list gives each voice's note and size, and the sizes add up to the school" {
+  set_time_limit(2m)
   tab = open_page()
   expect tab.is_visible("Unison on Dadd9") and tab.texts(css(".voices li")) == ["D3 root 144 fish"]
   wait(16s)

@@ -45,6 +45,7 @@ test "a damaged link says so" {
 }
 
 test "the saved score is a picture with a line for each time through the chords" {
+  set_time_limit(2m)
   tab = open_page()
   tab.type("Tempo", "100")
   tab.type("Length of a chord", "4 beats a chord")

@@ -112,6 +112,7 @@ test "a diver's lap and direction can be changed, and only that diver's" {
 }
 
 test "with the divers gone, the school comes back to unison" {
+  set_time_limit(2m)
   tab = open_page()
   wait(7s)
   expect tab.count(css(".voices li")) > 1

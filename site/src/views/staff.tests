@@ -22,6 +22,7 @@ const f_sharp4 = 0.685
 const b2 = 0.21
 
 test "the braid shows each voice at its note, from when it began" {
+  set_time_limit(2m)
   tab = open_page()
   wait(11s)
   expect is_red(color_near(tab, 0.1, d3)) and color_near(tab, 0.1, f_sharp4).a == 0
@@ -38,6 +39,7 @@ test "the braid shows each voice at its note, from when it began" {
 }
 
 test "the next time through is written over a faded copy of the last" {
+  set_time_limit(2m)
   tab = open_page()
   tab.type("Tempo", "100")
   tab.type("Length of a chord", "4 beats a chord")

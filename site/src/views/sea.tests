@@ -44,3 +44,19 @@ test "a new diver is painted at its buoy, and swims away from it" {
   wait(1s)
   expect not colors_under(tab, buoy).any(color => color.b > 240)
 }
+
+// Whether a pale line crosses the water just above where the second split happens.
+fn shows_ring(tab: BrowserTab) -> Bool {
+  colors = List.filled_by(50, i => tab.color_at(css(".sea canvas"), 545.0, F64(185 + i)))
+  colors.any(color => color.a > 30 and color.r > 200 and color.b > 230)
+}
+
+test "a ring is drawn round a split until it has its voice" {
+  set_time_limit(2m)
+  tab = open_page()
+  tab.set_frame_rate(10)
+  wait(8300ms)
+  expect shows_ring(tab) and tab.count(css(".note-tag")) == 2
+  wait(500ms)
+  expect not shows_ring(tab) and tab.count(css(".note-tag")) == 3
+}

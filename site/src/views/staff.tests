@@ -1,5 +1,5 @@
 import test_tabs { BrowserTab, TestColor, css, wait }
-import ../helpers { open_page }
+import ../helpers { open_page, pick_scene }
 
 with test_tabs
 
@@ -52,4 +52,16 @@ test "each chord's notes are ruled behind the braid" {
   tab = open_page()
   expect tab.texts(css(".rules.playing small")) == ["D3", "F♯4", "A3", "E4"]
   expect tab.texts(css(".rules:nth-child(4) small")) == ["A2", "D4", "E4"]
+}
+
+test "the playhead keeps time, and a new scene begins on a clean score" {
+  tab = open_page()
+  tab.type("Tempo", "60")
+  wait(6s)
+  staff = tab.bounding_box(css(".staff"))
+  expect ((tab.bounding_box(css(".playhead")).x - staff.x) / staff.width).is_near(6.0 / 32.0, 0.01)
+  expect is_red(color_near(tab, 0.1, d3))
+  pick_scene(tab, "Still Water")
+  wait(1s)
+  expect color_near(tab, 0.1, d3).a == 0
 }

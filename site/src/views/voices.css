@@ -5,7 +5,7 @@ li {
   grid-template-columns: 2.5rem 3.1rem 1fr 3.3rem;
   align-items: center;
   gap: 0.3rem;
-  height: 1.85rem;
+  height: clamp(1.4rem, 7dvh - 1.6rem, 2.8rem);
   margin: 0;
   transition: color 0.4s;
 }

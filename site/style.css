@@ -29,7 +29,7 @@
 }
 
 .instrument > header, .instrument > .score { grid-column: 1 / -1; }
-.instrument > aside { display: grid; grid-template: minmax(10.3rem, 1fr) minmax(0, auto) / 100%; gap: 0.75rem; min-height: 0; }
+.instrument > aside { display: grid; grid-template: minmax(0, auto) minmax(10.3rem, 1fr) / 100%; gap: 0.75rem; min-height: 0; }
 
 .panel {
   display: flex;
@@ -65,6 +65,6 @@
 @media (max-width: 760px) {
   .instrument { display: flex; flex-direction: column; height: auto; padding-inline: 0.5rem; }
   .instrument > .sea { aspect-ratio: 4 / 3; max-height: 85dvh; width: 100%; }
-  .instrument > aside { display: flex; flex-direction: column-reverse; order: 1; }
+  .instrument > aside { display: flex; flex-direction: column; order: 1; }
   .instrument .voices { min-height: 16rem; }
 }

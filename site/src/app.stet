@@ -11,7 +11,7 @@ view Page() {
   <main class="instrument dark" on.keydown={hear_key(event)}>
     <TopBar/>
     <Sea/>
-    <aside><Voices/><Divers/></aside>
+    <aside><Divers/><Voices/></aside>
     <Score/>
     <Help/>
     <toasts.ToastList/>

@@ -102,6 +102,13 @@ test "a sixth diver is refused, with the reason" {
   expect tab.is_visible("All 5 divers are in the water. Remove one to draw another route.")
 }
 
+test "Add diver stays under the pointer, so that it can be pressed twice" {
+  tab = open_page()
+  before = tab.bounding_box("Add diver")
+  tab.click("Add diver")
+  expect tab.bounding_box("Add diver") == before
+}
+
 test "a diver's lap and direction can be changed, and only that diver's" {
   tab = open_page()
   tab.type("Lap of diver 2", "32 beats a lap")

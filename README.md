@@ -56,6 +56,6 @@ The claims are in site/src/groups, site/src/music and site/src/performance.stet.
 | piece.stet, performance.stet | What a person composes, and one step of playing it |
 | audio/ | The synth, a plain function that runs on the audio thread |
 | score/, paint/ | The braid, and all that's painted on a canvas |
-| state/, views/ | The page's vars and markup. Nothing else has any |
+| app.stet, state/, views/ | The page's vars and markup. Nothing else has any |
 
 It uses Stet's look, icons, sortable, undo, menus, dialog, toasts, tooltips and shortcuts. It leaves out extra/data_table, since the voices and the divers are a few live meters and controls, with nothing to sort or filter. It leaves out extra/panes and extra/gestures too, since the layout is fixed and the sea is never panned or zoomed.

@@ -24,7 +24,7 @@ The brief leaves open just what a split is, so these are the page's answers.
 
 - A **cluster** is a chain of fish that are close together right now. They have to come closer to join one than they have to go to leave it.
 - A **group** is what sings. Clusters that meet are one group at once. One that breaks away counts toward the group it left until none of its fish has met any other for a full beat. One fish is enough for a group.
-- The largest group has the root, and keeps it in a tie. Any other voice keeps its place in the chord unless it takes the root. With over seven groups, some may have to share a note.
+- The largest group has the root, and keeps it in a tie. Any other voice keeps its place in the chord unless it takes the root. With over seven groups, some may have to share a note, and one that's past the seventh place moves into the first of the seven that comes free.
 
 ### Proved
 

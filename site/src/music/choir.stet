@@ -15,6 +15,8 @@ pub type Choir { pub readonly voices: List<Voice> }
   claim any lead in @voices {
     lead.seat == 0 and every other in @voices { other.size <= lead.size }
   }
+  // Nobody doubles a note unless there are too many voices to avoid it.
+  claim @voices.size > own_note_seats or every voice in @voices { voice.seat < own_note_seats }
 
 spec fn are_distinct(voices: [Voice]) -> Bool {
   every i in 0..voices.size {
@@ -42,16 +44,20 @@ pub fn Choir.follow(edit self, of_fish: GroupOfFish) {
     0 < voice.size == of_fish.count(group => group == voice.group)
   }
 
-  // A voice with a note of its own keeps it, unless it takes the root or gives it up.
-  claim every before in old @voices {
-    every after in @voices {
-      if after.group == before.group and 0 < before.seat < own_note_seats {
-        after.seat == before.seat or after.seat == 0
+  claim keeps_seats(old self, self)
+
+  @voices = with_gaps_filled(with_largest_on_root(seated(sizes_of(of_fish), @voices)))
+}
+
+// A voice that didn't have the root only moves to take that, or to stop doubling a note.
+pub spec fn keeps_seats(before: Choir, after: Choir) -> Bool {
+  every was in before.voices {
+    every now in after.voices {
+      if now.group == was.group and was.seat != 0 {
+        now.seat == was.seat or now.seat == 0 or now.seat < own_note_seats <= was.seat
       }
     }
   }
-
-  @voices = with_largest_on_root(seated(sizes_of(of_fish), @voices))
 }
 
 fn sizes_of(of_fish: GroupOfFish) -> Map<GroupId, Size> {
@@ -72,8 +78,7 @@ fn sizes_of(of_fish: GroupOfFish) -> Map<GroupId, Size> {
   sizes
 }
 
-// A voice keeps its seat, unless it may have been doubling a note. The rest take the lowest seats
-// that are free.
+// A voice keeps its seat, and new ones take the lowest seats that are free.
 fn seated(sizes: Map<GroupId, Size>, before: [Voice]) -> List<Voice> {
   proved require are_distinct(before)
   claim are_distinct(result)
@@ -85,13 +90,11 @@ fn seated(sizes: Map<GroupId, Size>, before: [Voice]) -> List<Voice> {
 
   claim every earlier in before {
     every voice in result {
-      if voice.group == earlier.group and earlier.seat < own_note_seats {
-        voice.seat == earlier.seat
-      }
+      if voice.group == earlier.group { voice.seat == earlier.seat }
     }
   }
 
-  staying = before.filter(voice => voice.seat < own_note_seats and sizes.has(voice.group))
+  staying = before.filter(voice => sizes.has(voice.group))
   var voices = List<Voice>()
   for group, size in sizes {
     invariant are_distinct(voices) and every voice in voices { not _rest.has(voice.group) }
@@ -125,4 +128,57 @@ fn with_largest_on_root(voices: [Voice]) -> List<Voice> {
     if voice.group == largest.group { return Voice { ..voice, seat: 0 } }
     if voice.seat == 0 { Voice { ..voice, seat: largest.seat } } else { voice }
   })
+}
+
+// A voice that may be doubling a note moves to a seat with a note of its own, if one is free.
+fn with_gaps_filled(voices: [Voice]) -> List<Voice> {
+  proved require are_distinct(voices) and has_seat(voices, 0)
+  claim are_distinct(result) and have_only_moved_down(voices, result)
+  claim result.sum(voice => voice.size) == voices.sum(voice => voice.size)
+  claim result.size > own_note_seats or every voice in result { voice.seat < own_note_seats }
+
+  var filled = voices.list()
+  for seat in 1..own_note_seats {
+    invariant are_distinct(filled) and have_only_moved_down(voices, filled)
+    invariant filled.sum(voice => voice.size) == voices.sum(voice => voice.size)
+    invariant (every taken in 0..seat { has_seat(filled, taken) })
+      or every voice in filled { voice.seat < own_note_seats }
+
+    if filled.any(voice => voice.seat == seat) { continue }
+    if filled.find_where(voice => voice.seat >= own_note_seats) is some(at) {
+      filled[at].seat = seat
+    }
+  }
+
+  proof full_seats_take_many_voices(filled)
+  filled
+}
+
+spec fn has_seat(voices: [Voice], seat: Int) -> Bool {
+  any voice in voices { voice.seat == seat }
+}
+
+spec fn have_only_moved_down(before: [Voice], after: [Voice]) -> Bool {
+  after.size == before.size and every i, was in before {
+    after[i].group == was.group
+      and after[i].size == was.size
+      and (after[i].seat == was.seat or after[i].seat < own_note_seats <= was.seat)
+  }
+}
+
+proof fn full_seats_take_many_voices(voices: [Voice]) {
+  claim if voices.size <= own_note_seats
+      and every seat in 0..own_note_seats { has_seat(voices, seat) } {
+    every voice in voices { voice.seat < own_note_seats }
+  }
+
+  if every seat in 0..own_note_seats { has_seat(voices, seat) } {
+    if voices.first_where(voice => voice.seat >= own_note_seats) is some(extra) {
+      pigeonhole(
+        range_list(0, own_note_seats) + [extra.seat],
+        seat => seat,
+        voices.map(voice => voice.seat),
+      )
+    }
+  }
 }

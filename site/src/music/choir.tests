@@ -48,6 +48,25 @@ test "every fish can be a voice of its own" {
   expect seats(choir).sorted() == List.filled_by(school_size, seat => seat)
 }
 
+test "an eighth voice stops doubling a note as soon as any other has gone, even the root's" {
+  var choir = Choir(), sizes = List<Size>.filled(8, 18)
+  follow_sizes(edit choir, sizes)
+  gone = each(0, 3)
+  sizes[1] += replace(edit sizes[gone], 0)
+  follow_sizes(edit choir, sizes)
+  expect seats(choir).sorted() == [0, 1, 2, 3, 4, 5, 6]
+}
+
+test "voices past the seventh aren't pushed along by a new one, or drawn along as one goes" {
+  var choir = Choir()
+  follow_sizes(edit choir, [24, 0, 16, 16, 16, 16, 16, 16, 16, 8])
+  expect seats(choir) == [0, 1, 2, 3, 4, 5, 6, 7, 8]
+  follow_sizes(edit choir, [20, 4, 16, 16, 16, 16, 16, 16, 16, 8])
+  expect seats(choir) == [0, 9, 1, 2, 3, 4, 5, 6, 7, 8]
+  follow_sizes(edit choir, [36, 4, 16, 16, 16, 16, 16, 16, 0, 8])
+  expect seats(choir) == [0, 9, 1, 2, 3, 4, 5, 6, 8]
+}
+
 type Small = Int where 0 <= it <= 3
 
 test "seven voices or fewer never share a note" (chord: Chord, moments: List<[Small; 11]>) {

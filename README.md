@@ -33,7 +33,8 @@ These hold at every step of every piece, for whatever clusters the fish are foun
 - **Every fish counts toward exactly one group.** Each group has one voice, whose size is the number of its fish, and the sizes add up to 144.
 - **A split earns a voice only after a full beat.** No fish in a new voice has shared a cluster with a fish outside it at any step of the last beat, even if the tempo has changed.
 - **It doesn't wait longer than that,** unless it, or the group that it left, has met fish of a third group within that beat. Fish in one cluster are always in one group, and a group only ends by meeting another.
-- **Every voice is given a note of the current chord,** whether it's new or old. The largest group is given the root, and no other is.
+- **Every voice is given a note of the current chord,** whether it's new or old. The largest group is given the root, and no other is. Up to seven voices never share a note.
+- **The root stays where it is in a tie,** and any other voice keeps its place in the chord, except as the rules above say.
 - A list of close neighbors gives the right clusters: linked fish are together, and no others are.
 
 The claims are in site/src/groups, site/src/music and site/src/performance.stet.
@@ -41,7 +42,7 @@ The claims are in site/src/groups, site/src/music and site/src/performance.stet.
 ### Only tested
 
 - Which fish are close neighbors, and how they swim. That an empty sea brings them back to unison.
-- That the chords have their textbook notes and names, that each comes at the right time, and that up to seven voices never share a note.
+- That the chords have their textbook notes and names, and that each comes at the right time.
 - That routes are closed and stay in the sea.
 - The sound. Tests measure the synth's samples for pitch, loudness, stereo place, slides and clicks, and test/listen.mjs listens to the built page. A voice is born on its note, but it passes through others as it slides to a new chord, a new place in the chord or a reunion. Nobody has judged the sound by ear.
 - All that the page shows and does: the lists, the sea, the braid, drawing, undo, saving and links. Of the saved picture, only the size and the list of chord changes are tested.

@@ -1,7 +1,7 @@
 // Plays a piece a step at a time: the divers swim, the fish flee, and their groups take notes.
 import ./groups/groups { GroupId, Groups }
 import ./groups/partition { FishId, school_size }
-import ./music/choir { Choir, Voice }
+import ./music/choir { Choir, Voice, keeps_root, keeps_seats }
 import ./music/chord { Chord }
 import ./music/progression { Playhead }
 import ./music/time { beat }
@@ -29,6 +29,10 @@ pub type Performance {
   }
   claim every voice in @choir.voices {
     0 < voice.size == @groups.of_fish.count(group => group == voice.group)
+  }
+  // The root stays where it is in a tie, and the other voices keep their places in the chord.
+  claim every method {
+    keeps_root(old @choir, @choir) and keeps_seats(old @choir, @choir)
   }
 
 pub fn Performance.new() -> Performance {
@@ -101,14 +105,34 @@ pub fn Performance.chord(self, piece: Piece) -> Chord {
 
 pub fn Performance.tones(self, piece: Piece) -> List<Tone> {
   spec playing = piece.progression.entry_at(@playhead).chord
-  claim every tone in result { playing.has(tone.note) }
-  claim every tone in result {
-    tone.size == @groups.of_fish.count(group => group == tone.group)
-  }
 
+  // Every fish counts toward exactly one tone.
   claim every fish: FishId {
     any tone in result { tone.group == @groups.of_fish[fish] }
   }
+
+  claim result.all_distinct(tone => tone.group) and result.sum(tone => tone.size) == school_size
+  claim every tone in result {
+    0 < tone.size == @groups.of_fish.count(group => group == tone.group)
+  }
+
+  // Each sings the current chord's note for its voice's seat, so the rules about seats are heard.
+  claim every tone in result {
+    playing.has(tone.note) and tone.note == playing.note_for(tone.seat)
+  }
+
+  claim every tone in result {
+    any voice in @choir.voices { voice.group == tone.group and voice.seat == tone.seat }
+  }
+
+  // The first is the largest. It alone has the root's seat, and it alone sings the root.
+  claim every i, tone in result {
+    tone.size <= result[0].size
+      and (tone.seat == 0) == (i == 0)
+      and (tone.note % 12 == playing.root) == (i == 0)
+  }
+
+  claim if result.size <= 7 { result.all_distinct(tone => tone.note) }
 
   tones_of(@choir, @chord(piece), group => @center_of_group(group))
 }

@@ -44,9 +44,20 @@ pub fn Choir.follow(edit self, of_fish: GroupOfFish) {
     0 < voice.size == of_fish.count(group => group == voice.group)
   }
 
-  claim keeps_seats(old self, self)
+  claim keeps_root(old self, self) and keeps_seats(old self, self)
 
   @voices = with_gaps_filled(with_largest_on_root(seated(sizes_of(of_fish), @voices)))
+}
+
+// The voice that had the root only gives it up to one that's larger, so it stays put in a tie.
+pub spec fn keeps_root(before: Choir, after: Choir) -> Bool {
+  every was in before.voices {
+    every now in after.voices {
+      if now.group == was.group and was.seat == 0 {
+        now.seat == 0 or any other in after.voices { other.size > now.size }
+      }
+    }
+  }
 }
 
 // A voice that didn't have the root only moves to take that, or to stop doubling a note.

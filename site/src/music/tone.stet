@@ -2,8 +2,8 @@
 import ../groups/groups { GroupId }
 import ../groups/partition { school_size }
 import ../sea/vector { Vector, sea_height, sea_width }
-import ./choir { Choir }
-import ./chord { Chord, Note, Seat }
+import ./choir { Choir, Voice }
+import ./chord { Chord, Note, Seat, seats_have_different_notes }
 
 pub data Tone { key group: GroupId, size: Size, seat: Seat, note: Note, center: Vector }
 
@@ -11,13 +11,32 @@ pub data Tone { key group: GroupId, size: Size, seat: Seat, note: Note, center: 
 pub fn tones_of(choir: Choir, chord: Chord, center_of: fn(GroupId) -> Vector) -> List<Tone> {
   claim result.size == choir.voices.size and result.sum(tone => tone.size) == school_size
   claim every tone in result { chord.has(tone.note) }
+  claim every tone in result {
+    choir.voices.has(Voice { group: tone.group, size: tone.size, seat: tone.seat })
+  }
 
   // The first is the largest, and it's the only one that sings the root.
   claim every i, tone in result {
     tone.size <= result[0].size and (tone.note % 12 == chord.root) == (i == 0)
   }
 
-  choir.voices.sorted_by(voice => voice.seat).map(voice => Tone {
+  claim result.all_distinct(tone => tone.group)
+  claim if result.size <= 7 { result.all_distinct(tone => tone.note) }
+
+  voices = choir.voices.sorted_by(voice => voice.seat)
+  proof permutation_distinct(choir.voices, voices, voice => voice.group)
+  proof permutation_distinct(choir.voices, voices, voice => voice.seat)
+  prove every i in 0..voices.size {
+    every j in 0..i {
+      if voices.size <= 7 {
+        chord.note_for(voices[j].seat) != chord.note_for(voices[i].seat)
+      }
+    }
+  } by {
+    seats_have_different_notes(chord, voices[j].seat, voices[i].seat)
+  }
+
+  voices.map(voice => Tone {
     group: voice.group,
     size: voice.size,
     seat: voice.seat,

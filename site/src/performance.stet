@@ -30,12 +30,18 @@ pub type Performance {
   claim every voice in @choir.voices {
     0 < voice.size == @groups.of_fish.count(group => group == voice.group)
   }
-  // The root stays where it is in a tie, and the other voices keep their places in the chord.
-  claim every method {
-    keeps_root(old @choir, @choir) and keeps_seats(old @choir, @choir)
+  // Fish in one cluster are in one group, and no split waits for longer than a beat.
+  claim @groups.holds_together(@school.clusters)
+  claim @groups.keeps_no_split_waiting()
+  // Only a step changes who sings what, so its claims cover every change.
+  claim every method except [step] {
+    identical(@groups, old @groups) and identical(@choir, old @choir)
   }
 
 pub fn Performance.new() -> Performance {
+  // The school begins in unison.
+  claim result.choir.voices.size == 1
+
   groups = Groups()
   var choir = Choir()
   choir.follow(groups.of_fish)
@@ -59,6 +65,12 @@ pub fn Performance.step(edit self, piece: Piece) {
       if is_new and @groups.history.have_met(a, b) { @groups.of_fish[a] == @groups.of_fish[b] }
     }
   }
+
+  // Groups only end, or trade fish, by meeting.
+  claim @groups.changed_only_by(@school.clusters, old @groups)
+
+  // The root stays where it is in a tie, and the other voices keep their places in the chord.
+  claim keeps_root(old @choir, @choir) and keeps_seats(old @choir, @choir)
 
   if @playhead.advance(piece.progression, piece.tempo) { @braid.start_line() }
   @move_divers(piece)

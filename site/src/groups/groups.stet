@@ -27,12 +27,8 @@ pub fn Groups.new() -> Groups {
 pub fn Groups.update(edit self, clusters: Partition, tempo: Tempo) {
   claim @history.is_next_after(old @history, clusters, tempo)
 
-  // Fish that are swimming together are in one group.
-  claim every a: FishId {
-    every b: FishId {
-      if clusters.are_together(a, b) { @of_fish[a] == @of_fish[b] }
-    }
-  }
+  claim @holds_together(clusters)
+  claim @changed_only_by(clusters, old self)
 
   // A group that wasn't there before has met no fish outside it for a full beat.
   claim every a: FishId {
@@ -43,19 +39,92 @@ pub fn Groups.update(edit self, clusters: Partition, tempo: Tempo) {
     }
   }
 
-  // A group only ends when its fish meet those of another.
-  claim every a: FishId {
-    @of_fish.has(old @of_fish[a]) or any b: FishId {
-      clusters.are_together(a, b) and old @of_fish[b] != old @of_fish[a]
-    }
-  }
-
   // No split is kept waiting for longer than that.
-  claim follows_bands(@of_fish, @history.bands())
+  claim follows_bands(@of_fish, @history.bands()) and @keeps_no_split_waiting()
 
   @history.record(clusters, tempo)
   @of_fish = split(reunited(@of_fish, clusters), @history.bands(), @next_id)
   @next_id += school_size
+  proof bands_end_the_wait(self)
+}
+
+// Fish that are swimming together are in one group.
+pub spec fn Groups.holds_together(self, clusters: Partition) -> Bool {
+  every a: FishId {
+    every b: FishId {
+      if clusters.are_together(a, b) { @of_fish[a] == @of_fish[b] }
+    }
+  }
+}
+
+// A group only ends once each of its fish is swimming with another group's. A fish only joins a
+// group that was already there by meeting one of its fish.
+pub spec fn Groups.changed_only_by(self, clusters: Partition, before: Groups) -> Bool {
+  every a: FishId {
+    has_met_another = any b: FishId {
+      clusters.are_together(a, b) and before.of_fish[b] != before.of_fish[a]
+    }
+
+    has_met_its_group = any b: FishId {
+      clusters.are_together(a, b) and before.of_fish[b] == @of_fish[a]
+    }
+
+    (@of_fish.has(before.of_fish[a]) or has_met_another)
+      and (@of_fish[a] >= before.next_id or has_met_its_group)
+  }
+}
+
+// Fish that have been on different sides of a split for a beat aren't in one group, unless that
+// group has met fish from outside it in that time.
+pub spec fn Groups.keeps_no_split_waiting(self) -> Bool {
+  every sides: [Int; school_size] {
+    every a: FishId {
+      every b: FishId {
+        if @history.has_kept_apart(sides) and sides[a] != sides[b] {
+          @of_fish[a] != @of_fish[b] or @has_met_outsiders(@of_fish[a])
+        }
+      }
+    }
+  }
+}
+
+spec fn Groups.has_met_outsiders(self, group: GroupId) -> Bool {
+  any inside: FishId {
+    any outside: FishId {
+      @of_fish[inside] == group
+        and @of_fish[outside] != group
+        and @history.have_met(inside, outside)
+    }
+  }
+}
+
+// Nothing has crossed the edge of a group that has met no outsiders, so its bands are all settled.
+proof fn bands_end_the_wait(groups: Groups) {
+  require follows_bands(groups.of_fish, groups.history.bands())
+  claim groups.keeps_no_split_waiting()
+
+  prove every fish: FishId {
+    groups.has_met_outsiders(groups.of_fish[fish])
+      or is_settled(groups.of_fish, groups.history.bands(), fish)
+  } by {
+    if not groups.has_met_outsiders(groups.of_fish[fish]) {
+      prove groups.history.has_kept_apart(in_or_out(groups.of_fish, groups.of_fish[fish]))
+    }
+  }
+}
+
+// Puts a group's fish on one side, and the rest on the other.
+fn in_or_out(of_fish: GroupOfFish, group: GroupId) -> [Int; school_size] {
+  claim every fish: FishId {
+    result[fish] == if of_fish[fish] == group { 1 } else { 0 }
+  }
+
+  var sides = [0; school_size]
+  for fish in 0..school_size {
+    if of_fish[fish] == group { sides[fish] = 1 }
+  }
+
+  sides
 }
 
 // The clusters that are apart from the bulk of their group, and are waiting for a voice.

@@ -39,6 +39,13 @@ pub spec fn History.have_met(self, a: FishId, b: FishId) -> Bool {
   any sighting in @sightings { sighting.clusters.are_together(a, b) }
 }
 
+// `sides` gives each fish a side, and no cluster of the last beat has had fish from two sides.
+pub spec fn History.has_kept_apart(self, sides: [Int; school_size]) -> Bool {
+  every sighting in @sightings {
+    every fish: FishId { sides[fish] == sides[sighting.clusters.leaders[fish]] }
+  }
+}
+
 // A band is a set of fish that have met no others for a full beat.
 pub fn History.bands(self) -> Partition {
   claim every a: FishId {
@@ -49,9 +56,7 @@ pub fn History.bands(self) -> Partition {
 
   // The bands are as small as they can be: any line that no cluster has lain across parts them too.
   claim every sides: [Int; school_size] {
-    if (every sighting in @sightings {
-      every fish: FishId { sides[fish] == sides[sighting.clusters.leaders[fish]] }
-    }) {
+    if @has_kept_apart(sides) {
       every fish: FishId { sides[fish] == sides[result.leaders[fish]] }
     }
   }

@@ -8,7 +8,7 @@ import ./music/time { beat }
 import ./music/tone { Tone, tones_of }
 import ./piece { Diver, Piece, most_divers }
 import ./score/braid { Braid }
-import ./sea/school { School }
+import ./sea/school { School, are_chains_of_neighbors }
 import ./sea/vector { Vector, center_of }
 
 // The school always starts out the same, so a piece plays the same way for whoever opens it.
@@ -35,7 +35,9 @@ pub type Performance {
   claim @groups.keeps_no_split_waiting()
   // Only a step changes who sings what, so its claims cover every change.
   claim every method except [step] {
-    identical(@groups, old @groups) and identical(@choir, old @choir)
+    identical(@school, old @school)
+      and identical(@groups, old @groups)
+      and identical(@choir, old @choir)
   }
 
 pub fn Performance.new() -> Performance {
@@ -56,6 +58,8 @@ pub fn Performance.new() -> Performance {
 }
 
 pub fn Performance.step(edit self, piece: Piece) {
+  // The clusters are found afresh from where the fish now are, and are remembered for a beat.
+  claim are_chains_of_neighbors(@school.clusters, @school.fish, old @school.clusters)
   claim @groups.history.is_next_after(old @groups.history, @school.clusters, piece.tempo)
 
   // A voice that's new is made of fish that have met no others for a full beat.

@@ -1,7 +1,7 @@
 // How the snappers swim. Distances are in the sea's units, and speeds are in units a second.
 import math { tau }
 import random
-import ../groups/partition { Link, Partition, school_size }
+import ../groups/partition { FishId, Link, Partition, school_size }
 import ../music/time { steps_per_second }
 import ./vector { Vector, center_of, sea_height, sea_width }
 
@@ -66,6 +66,8 @@ fn lure_at(seconds: F64) -> Vector {
 }
 
 pub fn School.swim(edit self, divers: [Vector]) {
+  claim are_chains_of_neighbors(@clusters, @fish, old @clusters)
+
   @seconds += step_seconds
   lure = lure_at(@seconds)
   middle = center_of(@fish.map(fish => fish.position))
@@ -147,15 +149,73 @@ fn are_within(a: Fish, b: Fish, range: F64) -> Bool {
   dx * dx + dy * dy <= range * range
 }
 
-// The clusters are the fish that are joined by chains of close neighbors.
+// Close neighbors are in one cluster, and a line that parts no neighbors doesn't cut a cluster.
+pub spec fn are_chains_of_neighbors(
+  clusters: Partition,
+  school: [Fish],
+  before: Partition,
+) -> Bool {
+  school.size == school_size
+    and parts_no_neighbors(clusters.leaders.map(leader => Int(leader)), school, before)
+    and every sides: [Int; school_size] {
+      if parts_no_neighbors(sides, school, before) {
+        every fish: FishId { sides[fish] == sides[clusters.leaders[fish]] }
+      }
+    }
+}
+
+// `sides` gives each fish a side.
+spec fn parts_no_neighbors(sides: [Int], school: [Fish], before: Partition) -> Bool {
+  every a: FishId {
+    every b in 0..a {
+      if are_neighbors(school, a, b, before) { sides[a] == sides[b] }
+    }
+  }
+}
+
+spec fn are_neighbors(school: [Fish], a: FishId, b: FishId, before: Partition) -> Bool {
+  if before.are_together(a, b) {
+    are_within(school[a], school[b], parting_range)
+  } else {
+    are_within(school[a], school[b], joining_range)
+  }
+}
+
 fn find_clusters(school: [Fish], before: Partition) -> Partition {
+  proved require school.size == school_size
+  claim are_chains_of_neighbors(result, school, before)
+
   var links = List<Link>()
   for a in 0..school_size {
+    invariant are_links_up_to(links, school, before, a, 0)
+
     for b in 0..a {
+      invariant are_links_up_to(links, school, before, a, b)
+
       range = if before.are_together(a, b) { parting_range } else { joining_range }
       if are_within(school[a], school[b], range) { links.push(Link { a, b }) }
     }
   }
 
   Partition.linked_by(links)
+}
+
+// The links are between neighbors, and none is missing that comes before this pair of fish.
+spec fn are_links_up_to(
+  links: [Link],
+  school: [Fish],
+  before: Partition,
+  next_a: Int,
+  next_b: Int,
+) -> Bool {
+  (every link in links {
+    link.b < link.a and are_neighbors(school, link.a, link.b, before)
+  })
+    and every a: FishId {
+      every b in 0..a {
+        if (a < next_a or (a == next_a and b < next_b)) and are_neighbors(school, a, b, before) {
+          links.has(Link { a, b })
+        }
+      }
+    }
 }

@@ -37,7 +37,7 @@ const bell_wave: List<F64> = List.filled_by(wave_size, i => {
 })
 
 pub type Singer {
-  aim: Tone,
+  pub readonly aim: Tone,
   pub readonly is_leaving: Bool = false,
   // These follow the aim smoothly. The pitch is a note number that may be between two notes.
   pitch: F64,
@@ -54,6 +54,8 @@ pub type Singer {
 
 // A new voice fades in right on its note, so it never sounds one that's outside the chord.
 pub fn Singer.new(tone: Tone) -> Singer {
+  claim identical(result.pitch, F64(tone.note))
+
   Singer { aim: tone, pitch: F64(tone.note), pan: tone.pan(), brightness: tone.brightness() }
 }
 

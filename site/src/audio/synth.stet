@@ -2,6 +2,8 @@
 import ../groups/groups { GroupId, GroupOfFish }
 import ../groups/partition { FishId }
 import ../music/tone { Tone }
+import ../performance { Performance }
+import ../piece { Piece }
 import ./singer { Singer, eased }
 
 // Leaves room for several voices, and their bells, to peak together.
@@ -13,8 +15,27 @@ const birth_ring = 0.3
 const beat_ring = 0.28
 
 // All that the synth is told, many times a second. `beat` changes at each beat, and `volume` is
-// from 0 to 1.
-pub data Cue { tones: List<Tone>, of_fish: GroupOfFish, beat: Int, volume: F64 }
+// from 0 to 1. The fields are private, so the page can only pass on what the performance is
+// singing.
+pub type Cue { tones: List<Tone>, of_fish: GroupOfFish, beat: Size, volume: F64 }
+  claim every fish: FishId {
+    any tone in @tones { tone.group == @of_fish[fish] }
+  }
+  claim every tone in @tones { @of_fish.has(tone.group) }
+  claim @tones.all_distinct(tone => tone.group)
+
+pub fn Cue.of(performance: Performance, piece: Piece, volume_percent: Int) -> Cue {
+  claim identical(result.tones, performance.tones(piece))
+  claim result.of_fish == performance.groups.of_fish
+  claim result.beat == performance.playhead.beat_in_chord(piece.progression)
+
+  Cue {
+    tones: performance.tones(piece),
+    of_fish: performance.groups.of_fish,
+    beat: performance.playhead.beat_in_chord(piece.progression),
+    volume: (F64(volume_percent) / 100.0).powi(2),
+  }
+}
 
 // `fish` is one of the group's own. Once the group has gone, that shows which one it has joined.
 data Part { group: GroupId, fish: FishId, singer: Singer }
@@ -31,9 +52,26 @@ pub type Synth {
 pub fn Synth.new(sample_rate: F64) -> Synth { Synth { sample_rate } }
 
 pub fn Synth.follow(edit self, cue: Cue) {
+  // A panic here would leave the sound stuck on its last notes.
+  claim never panics
+
+  // Every tone has a singer, and no singer aims at anything else, even one that's fading away.
+  claim every tone in cue.tones {
+    any part in @parts { part.sings(tone) and identical(part.singer.aim, tone) }
+  }
+
+  claim every part in @parts {
+    any tone in cue.tones { identical(part.singer.aim, tone) }
+  }
+
   @wanted_volume = cue.volume
   for edit part in @parts { part.follow(cue) }
-  for tone in cue.tones {
+  for i, tone in cue.tones {
+    invariant every part in @parts { part.is_following(cue) }
+    invariant every done in cue.tones[..i] {
+      any part in @parts { part.sings(done) }
+    }
+
     if @parts.any(part => part.sings(tone)) { continue }
     var singer = Singer(tone)
     if tone.seat != 0 { singer.ring(birth_ring) }
@@ -46,7 +84,15 @@ pub fn Synth.follow(edit self, cue: Cue) {
 
 fn Part.sings(self, tone: Tone) -> Bool { @group == tone.group and not @singer.is_leaving }
 
+spec fn Part.is_following(self, cue: Cue) -> Bool {
+  any tone in cue.tones {
+    identical(@singer.aim, tone) and (@singer.is_leaving or tone.group == @group)
+  }
+}
+
 fn Part.follow(edit self, cue: Cue) {
+  claim @is_following(cue)
+
   if cue.tones.first_where(tone => @sings(tone)) is some(tone) {
     @fish = cue.fish_in(tone.group)
     return @singer.follow(tone)

@@ -1,5 +1,6 @@
 // These listen to the samples themselves.
 import math { tau }
+import ../scenes { Scene }
 import ../sea/vector { Vector }
 
 const rate = 24_000.0
@@ -11,7 +12,7 @@ const g3 = 196.0
 const a3 = 220.0
 
 // Each voice is its size, its note and how far across the sea it is.
-fn cue(voices: [(Size, Int, F64)], beat: Int = 0, volume: F64 = 1.0) -> Cue {
+fn cue(voices: [(Size, Int, F64)], beat: Size = 0, volume: F64 = 1.0) -> Cue {
   var of_fish: GroupOfFish = [0; 144], tones = List<Tone>(), next = 0
   for seat, (size, note, x) in voices {
     of_fish[next..next + size].fill(seat)
@@ -130,4 +131,16 @@ test "a voice for every fish doesn't overload the speaker" {
   var synth = Synth(rate)
   synth.follow(cue(List.filled(144, (1, 64, 100.0))))
   expect listen(edit synth, 0.1).left.all(sample => sample.abs() <= 1.0)
+}
+
+test "a cue has the beat of the chord, and the square of the volume" {
+  piece = Scene.still_water.piece()
+  var performance = Performance(), beats = List<Int>()
+  for _ in 0..10 {
+    beats.push(Cue.of(performance, piece, 100).beat)
+    for _ in 0..30 { performance.step(piece) }
+  }
+
+  expect beats == [0, 1, 2, 3, 4, 5, 6, 7, 0, 1]
+  expect [0, 50, 100].map(percent => Cue.of(performance, piece, percent).volume) == [0.0, 0.25, 1.0]
 }

@@ -5,6 +5,7 @@ import sound
 import widgets/toasts
 import ../audio/synth { Cue, Synth }
 import ./player
+import ./studio
 
 const echo_seconds = 3.2
 const echo_level = 0.45
@@ -61,12 +62,7 @@ task sing {
 // The sea stands still while its tab is hidden, so it falls silent too.
 fn current_cue() -> Cue {
   is_heard = @is_on and player.is_playing and Window.is_visible()
-  Cue {
-    tones: player.tones,
-    of_fish: player.performance.groups.of_fish,
-    beat: player.beat,
-    volume: if is_heard { (F64(@volume) / 100.0).powi(2) } else { 0.0 },
-  }
+  Cue.of(player.performance, studio.piece, if is_heard { @volume } else { 0 })
 }
 
 // Noise that dies away sounds like a large hall. Dulling it puts the hall under water.

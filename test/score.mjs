@@ -1,0 +1,121 @@
+#!/usr/bin/env node
+// Page tests can't look inside a PNG. This saves the first scene's score, and reads it back.
+import assert from "node:assert/strict"
+import { holdTheSea, until, withPage } from "./browser.mjs"
+
+// Where things are on the sheet, in pixels.
+const [left, width, lineHeight] = [90, 2000, 250]
+const topOf = line => 270 + 310 * line
+
+// The scene has four chords of eight beats, at 66 beats a minute.
+const secondsALine = (32 * 60) / 66
+const placeOf = seconds => {
+  const lines = seconds / secondsALine
+  return { line: Math.floor(lines), x: Math.round(left + width * (lines % 1)) }
+}
+
+// From G2 up, each semitone is a fortieth of a line higher, and from G4 up they're closer.
+const heights = {
+  G2: 0.11, A2: 0.16, B2: 0.21, D3: 0.285, A3: 0.46, B3: 0.51,
+  D4: 0.585, E4: 0.635, "F♯4": 0.685, D5: 0.787,
+}
+
+// A set-up for the page, which keeps the file that it downloads, and the words that it paints.
+function watchTheSheet() {
+  const { createObjectURL } = URL
+  URL.createObjectURL = blob => createObjectURL(window.download = blob)
+  const { fillText } = CanvasRenderingContext2D.prototype
+  window.words = []
+  CanvasRenderingContext2D.prototype.fillText = function (text, x, y) {
+    words.push({ text, ...this.getTransform().transformPoint({ x, y }).toJSON() })
+    fillText.call(this, text, x, y)
+  }
+}
+
+// This runs in the page. It gives a row of letters for each row of pixels: a digit for the color of
+// that seat, "w" for white and a space for anything else. A thread may be faded toward the water.
+async function readDownload() {
+  const picture = await createImageBitmap(download)
+  const pen = new OffscreenCanvas(picture.width, picture.height).getContext("2d")
+  pen.drawImage(picture, 0, 0)
+  const { data } = pen.getImageData(0, 0, picture.width, picture.height)
+  const offWater = (r, g, b) => [r - 0x04, g - 0x14, b - 0x1f]
+  const inks = Object.entries({ 0: 0xff6f61, 1: 0xffd166, 2: 0x5eead4, 3: 0xb9a2ff, w: 0xeaf6f6 })
+    .map(([letter, hex]) => [letter, offWater(hex >> 16, (hex >> 8) & 255, hex & 255)])
+
+  function letterAt(at) {
+    const [r, g, b] = offWater(data[at], data[at + 1], data[at + 2])
+    const strength = Math.hypot(r, g, b)
+    if (strength < 80) return " "
+    const likeness = ([x, y, z]) => (r * x + g * y + b * z) / (strength * Math.hypot(x, y, z))
+    return inks.find(([, ink]) => likeness(ink) > 0.999)?.[0] ?? " "
+  }
+
+  return Array.from({ length: picture.height }, (_, y) => {
+    const start = y * picture.width
+    return Array.from({ length: picture.width }, (_, x) => letterAt(4 * (start + x))).join("")
+  })
+}
+
+// Each seat's plait near one moment: the note that it lies on, and how much ink it has.
+function plaitsAt(rows, seconds) {
+  const { line, x } = placeOf(seconds)
+  const found = []
+  for (let y = 0; y < lineHeight; y++) {
+    for (const seat of rows[topOf(line) + y].slice(x - 15, x + 15).replace(/\D/g, "")) {
+      (found[seat] ??= []).push(1 - y / lineHeight)
+    }
+  }
+
+  return Array.from(found, (ink = []) => {
+    const height = ink.reduce((a, b) => a + b, 0) / ink.length
+    const note = Object.keys(heights).find(name => Math.abs(heights[name] - height) < 0.012)
+    return { note: note ?? height, ink: ink.length }
+  })
+}
+
+await withPage({ setUps: [holdTheSea, watchTheSheet] }, async page => {
+  await until("the page is ready", () => page.texts(".voices b"), ["D3"])
+  await page.swim(39)
+  await page.press("Save score")
+  await until("the score is downloaded", () => page.run(() => "download" in window), true)
+  const rows = await page.run(readDownload)
+
+  // These are what the list of voices shows at those times, from the root's seat up.
+  for (const [seconds, notes] of [
+    [2, ["D3"]],
+    [6.5, ["D3", "F♯4"]],
+    [11, ["B2", "D4", "A3"]],
+    [21, ["G2", "B3", "F♯4", "D4"]],
+    [24, ["A2", "D4", "E4", "D5"]],
+    [28, ["A2", "D4", "E4"]],
+    [32, ["D3", "F♯4"]],
+    [38.5, ["B2"]],
+  ]) {
+    assert.deepEqual(plaitsAt(rows, seconds).map(it => it.note), notes, `at ${seconds} seconds`)
+  }
+
+  const [, large, small] = plaitsAt(rows, 11)
+  assert.ok(large.ink > 1.5 * small.ink, "62 fish make a thicker plait than 16 do")
+
+  // The braid is unbroken from the start of the score, and ends at the moment of saving.
+  for (const [line, end] of [[0, left + width], [1, placeOf(39).x]]) {
+    const band = rows.slice(topOf(line), topOf(line) + lineHeight)
+    for (let x = left + 10; x < end - 10; x++) {
+      assert.ok(band.some(row => /\d/.test(row[x])), `line ${line + 1} has a gap at ${x}`)
+    }
+    assert.ok(band.every(row => row.slice(end + 3).trim() === ""), `line ${line + 1} runs on`)
+  }
+
+  // Each name is over the start of its chord, and nothing has been painted over it.
+  const names = (await page.run(() => words)).slice(1).map(({ text, x, y }) => {
+    const letters = rows.slice(y - 22, y).map(row => row.slice(x, x + 50)).join("")
+    assert.ok(letters.replace(/[^w]/g, "").length > 50, `${text} can't be read`)
+    const line = [0, 1].find(line => Math.abs(y - topOf(line)) < 30)
+    return [text, line, Math.round((20 * (x - left)) / width) / 5]
+  })
+  assert.deepEqual(names, [
+    ["Dadd9", 0, 0], ["Bm7", 0, 1], ["Gmaj7", 0, 2], ["Asus4", 0, 3],
+    ["Dadd9", 1, 0], ["Bm7", 1, 1],
+  ])
+})

@@ -24,6 +24,18 @@ test "Pause holds everything still" {
   expect tab.attribute(css(".note-tag"), "style") != place
 }
 
+test "the sea waits for a tab that's hidden, and doesn't rush to catch up" {
+  tab = open_page()
+  wait(2s)
+  tab.hide()
+  wait(15s)
+  tab.show()
+  wait(1s)
+  expect tab.is_visible("Unison on Dadd9")
+  wait(3s)
+  expect tab.is_visible("2 groups on Dadd9")
+}
+
 test "the list gives each voice's note and size, and the sizes add up to the school" {
   set_time_limit(2m)
   tab = open_page()

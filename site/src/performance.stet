@@ -120,6 +120,7 @@ pub fn Performance.chord(self, piece: Piece) -> Chord {
 }
 
 pub fn Performance.tones(self, piece: Piece) -> List<Tone> {
+  claim never panics
   spec playing = piece.progression.entry_at(@playhead).chord
 
   // Every fish counts toward exactly one tone.
@@ -154,8 +155,12 @@ pub fn Performance.tones(self, piece: Piece) -> List<Tone> {
 }
 
 fn Performance.center_of_group(self, group: GroupId) -> Vector {
+  require @groups.of_fish.has(group)
+
   var positions = List<Vector>()
   for id, fish in @school.fish {
+    invariant positions.size == @groups.of_fish[..id].count(it => it == group)
+
     if @groups.of_fish[id] == group { positions.push(fish.position) }
   }
 

@@ -103,3 +103,38 @@ test "a split's ring has all but filled when it earns its voice" {
   expect rings[0].center.distance_to(performance.tones(piece)[1].center) < 7.0
   expect performance.splits().is_empty()
 }
+
+// A link can hold any routes at all, and a piece can be replaced at any step. The proofs don't
+// cover a panic, or a position that isn't a number.
+test "any piece can be played, and swapped for any other" (first: Piece, second: Piece) {
+  set_time_limit(2m)
+  var performance = Performance()
+  for piece in [first, second] {
+    expect performance.tones(piece).size > 0
+    play(edit performance, piece, 1)
+    for tone in performance.tones(piece) {
+      expect tone.center.distance_to(tone.center.kept_in_sea()) < 0.01
+    }
+
+    for split in performance.splits() { expect 0.0 < split.progress <= 1.0 }
+  }
+}
+
+test "the braid has each fish's own seat, through splits and reunions" {
+  piece = Scene.night_dive.piece()
+  var performance = Performance(), most_seats = 0
+  for _ in 0..20 * 30 {
+    performance.step(piece)
+    stitch = performance.braid.current.stitches.last() else panic("every line has a stitch")
+    if stitch.position != performance.playhead.position() { continue }
+    for tone in performance.tones(piece) {
+      for fish, group in performance.groups.of_fish {
+        expect (stitch.seats[fish] == tone.seat) == (group == tone.group)
+      }
+    }
+
+    most_seats = max(most_seats, Set.of(stitch.seats).size)
+  }
+
+  expect most_seats >= 3
+}

@@ -116,6 +116,8 @@ fn Synth.ring_in_turn(edit self, cue: Cue) {
 
 // Fills a block of samples, in which left and right take turns.
 pub fn Synth.fill(edit self, edit block: [F32]) {
+  claim never panics
+
   if @mix.size != block.size { @mix = List.filled(block.size, 0.0) }
   @mix.fill(0.0)
   for edit part in @parts { part.singer.add_to(edit @mix, @sample_rate) }

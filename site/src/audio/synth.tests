@@ -12,12 +12,12 @@ const g3 = 196.0
 const a3 = 220.0
 
 // Each voice is its size, its note and how far across the sea it is.
-fn cue(voices: [(Size, Int, F64)], beat: Size = 0, volume: F64 = 1.0) -> Cue {
+fn cue(voices: [(Size, Int, F64)], beat: Size = 0, volume: F64 = 1.0, depth: F64 = 330.0) -> Cue {
   var of_fish: GroupOfFish = [0; 144], tones = List<Tone>(), next = 0
   for seat, (size, note, x) in voices {
     of_fish[next..next + size].fill(seat)
     next += size
-    tones.push(Tone { group: seat, size, seat, note, center: Vector { x, y: 330.0 } })
+    tones.push(Tone { group: seat, size, seat, note, center: Vector { x, y: depth } })
   }
 
   Cue { tones, of_fish, beat, volume }
@@ -84,6 +84,55 @@ test "a new voice begins on its note" {
   synth.follow(cue([(100, 48, 100.0), (44, 64, 1100.0)]))
   heard = listen(edit synth, 0.15).right
   expect strength(heard, e4) > 20.0 * strength(heard, a3)
+}
+
+test "a voice that's already singing follows its group's note, side and size" {
+  var grown = settled_on([(135, 48, 100.0), (9, 55, 1100.0)]), small = copy grown
+  grown.follow(cue([(108, 48, 1100.0), (36, 64, 100.0)]))
+  small.follow(cue([(135, 48, 1100.0), (9, 64, 100.0)]))
+  _ = (listen(edit grown, 3.0), listen(edit small, 3.0))
+  heard = listen(edit grown, 0.5)
+  expect strength(heard.left, e4) > 0.02 and strength(heard.left, g3) < 0.001
+  expect strength(heard.right, c3) > 50.0 * strength(heard.left, c3)
+  expect (power(heard.left) / power(listen(edit small, 0.5).left)).is_near(4.0, 0.1)
+}
+
+test "a voice slides to its note in a new chord, and is there within half a second" {
+  var synth = settled_on([(144, 48, 600.0)])
+  synth.follow(cue([(144, 64, 600.0)]))
+  sliding = listen(edit synth, 0.12).left
+  expect strength(sliding, a3) > 5.0 * strength(sliding, e4)
+  _ = listen(edit synth, 0.38)
+  expect strength(listen(edit synth, 0.5).left, e4) > 0.04
+}
+
+test "a new voice rings a bell an octave up, unless it's the root" {
+  var synth = Synth(rate)
+  synth.follow(cue([(144, 48, 100.0)]))
+  expect strength(listen(edit synth, 0.06).left, 2.0 * c3) < 0.01
+  _ = listen(edit synth, 1.0)
+  synth.follow(cue([(72, 48, 100.0), (72, 55, 1100.0)]))
+  expect strength(listen(edit synth, 0.06).right, 2.0 * g3) > 0.05
+}
+
+test "a shallower group is brighter" {
+  overtones = [60.0, 600.0].map(y => {
+    var synth = Synth(rate)
+    synth.follow(cue([(144, 48, 600.0)], depth: y))
+    _ = listen(edit synth, 2.0)
+    heard = listen(edit synth, 0.2).left
+    strength(heard, 10.0 * c3) / strength(heard, c3)
+  })
+
+  expect overtones[0] > 2.0 * overtones[1]
+}
+
+test "a voice that's fading away isn't taken for a new group with the same id" {
+  var synth = settled_on([(72, 48, 100.0), (72, 55, 1100.0)])
+  synth.follow(cue([(144, 48, 100.0)]))
+  synth.follow(cue([(72, 48, 100.0), (72, 64, 1100.0)]))
+  _ = listen(edit synth, 7.0)
+  expect synth.parts.size == 2 and strength(listen(edit synth, 0.5).right, e4) > 0.02
 }
 
 test "a reunion slides down through the notes between, and ends in unison" {

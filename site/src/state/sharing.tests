@@ -38,6 +38,15 @@ test "a link leaves one's own piece alone, and Undo reaches that even after a ch
   expect chord_names(tab) == ["Fmaj7", "Cadd9"]
 }
 
+test "a link that's opened in the middle of a performance plays from the start" {
+  tab = open_page()
+  address = copied_link(tab)
+  wait(8s)
+  expect tab.is_visible("2 groups on Bm7")
+  tab.visit(address)
+  expect tab.is_visible("Unison on Dadd9")
+}
+
 test "a damaged link says so" {
   tab = open_page(address: "/#piece=eyJkaXZl")
   expect tab.is_visible("That link is damaged, so this is your own piece.")

@@ -87,6 +87,8 @@ test "the keys move a route and remove it" {
   buoy = css(".routes .buoy", text: "3")
   for key in ["right", "right", "down"] { tab.press_in(buoy, key) }
   expect last_route_spans(tab, [130.0, 115.0, 330.0, 315.0])
+  for key in ["left", "up", "up"] { tab.press_in(buoy, key) }
+  expect last_route_spans(tab, [115.0, 85.0, 315.0, 285.0])
   tab.click("Undo")
   expect last_route_spans(tab, [100.0, 100.0, 300.0, 300.0])
   tab.press_in(buoy, "delete")

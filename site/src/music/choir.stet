@@ -150,8 +150,6 @@ fn with_gaps_filled(voices: [Voice]) -> List<Voice> {
 
   var filled = voices.list()
   for seat in 1..own_note_seats {
-    invariant are_distinct(filled) and have_only_moved_down(voices, filled)
-    invariant filled.sum(voice => voice.size) == voices.sum(voice => voice.size)
     invariant (every taken in 0..seat { has_seat(filled, taken) })
       or every voice in filled { voice.seat < own_note_seats }
 

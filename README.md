@@ -28,24 +28,44 @@ The brief leaves open just what a split is, so these are the page's answers.
 
 ### Proved
 
-These hold at every step of every piece, for whatever clusters the fish are found in.
+These hold at every step of every piece, wherever the fish have swum. They're claimed of what the page calls: `Performance`, its `step` and its `tones`, in site/src/performance.stet. No other method may change who sings what.
 
-- **Every fish counts toward exactly one group.** Each group has one voice, whose size is the number of its fish, and the sizes add up to 144.
+- **Every fish counts toward exactly one group.** Each group has one voice, whose size is the number of its fish, and the sizes add up to 144. The school begins as one group.
+- **The clusters are the chains of close neighbors,** found afresh at each step. Fish in one cluster are always in one group.
 - **A split earns a voice only after a full beat.** No fish in a new voice has shared a cluster with a fish outside it at any step of the last beat, even if the tempo has changed.
-- **It doesn't wait longer than that,** unless it, or the group that it left, has met fish of a third group within that beat. Fish in one cluster are always in one group, and a group only ends by meeting another.
+- **It doesn't wait longer than that,** unless its group has, within that beat, swum with fish that are now in another.
+- **A group only ends by meeting another,** and a fish only changes to a group that's already there by meeting it.
 - **Every voice is given a note of the current chord,** whether it's new or old. The largest group is given the root, and no other is. Up to seven voices never share a note.
-- **The root stays where it is in a tie,** and any other voice keeps its place in the chord, except as the rules above say.
-- A list of close neighbors gives the right clusters: linked fish are together, and no others are.
+- **The root stays where it is in a tie.** Any other voice keeps its place in the chord, unless it takes the root or moves into the first seven places.
 
-The claims are in site/src/groups, site/src/music and site/src/performance.stet.
+These are claimed in site/src/audio.
+
+- **The synth is told just those voices,** with their notes, sizes and places, and the playhead's beat. Each gets a singer that aims at its note, and a new singer starts right on it.
+- Working out the voices, passing them to the singers and making the samples never panic.
+
+### Where the proofs stop
+
+They take these from the code, and tests hold each to an answer that was worked out by hand.
+
+- How close two fish have to be to count as neighbors.
+- How many steps make a beat, and that the page takes 30 steps a second.
+- Which chord and which beat are current, and that the chords have their textbook notes and names.
+
+They don't cover the page's own state, which calls the step and keeps the synth told, or the samples that a singer makes. A step that panicked would stop the sea, and that none does is only tested, on generated pieces.
+
+### Checked as it runs
+
+A piece from a link or from the browser's storage is refused unless it keeps its type's rules, such as five divers at most, one to eight chords and routes that lie in the sea.
 
 ### Only tested
 
-- Which fish are close neighbors, and how they swim. That an empty sea brings them back to unison.
-- That the chords have their textbook notes and names, and that each comes at the right time.
-- That routes are closed and stay in the sea.
-- The sound. Tests measure the synth's samples for pitch, loudness, stereo place, slides and clicks, and test/listen.mjs listens to the built page. A voice is born on its note, but it passes through others as it slides to a new chord, a new place in the chord or a reunion. Nobody has judged the sound by ear.
-- All that the page shows and does: the lists, the sea, the braid, drawing, undo, saving and links. Of the saved picture, only the size and the list of chord changes are tested.
+- How the fish swim, and that an empty sea brings them back to unison. Which group carries on at a split or a reunion, and which free place a voice takes.
+- That a diver's path is closed and stays in the sea.
+- The synth's samples, which are measured for pitch, loudness, stereo place, brightness, bells, slides and clicks. A voice is born on its note, but it passes through others as it slides to a new chord, a new place in the chord or a reunion.
+- What reaches the speakers from the built page. test/harmony.mjs hears the notes of up to three voices, their sides and loudness, the beat and the volume. test/listen.mjs hears that Pause, Mute, no volume and a hidden tab are silent. Nobody has judged the sound by ear.
+- All that the page shows and does: the lists, the sea, the braid, drawing, undo, saving and links. test/score.mjs reads the braid and the chords' names back from a saved picture.
+
+Several of these follow the first scene's performance, so retuning the school will change what they expect.
 
 ## The code
 

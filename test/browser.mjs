@@ -118,8 +118,13 @@ function serve(folder, files) {
 function launch(profile) {
   const flags = ["--headless", "--remote-debugging-pipe", `--user-data-dir=${profile}`]
   if (process.getuid() === 0) flags.push("--no-sandbox")
-  const stdio = ["ignore", "ignore", "ignore", "pipe", "pipe"]
-  return spawn(process.env.CHROME_PATH ?? "chromium", flags, { stdio })
+
+  // Its helpers outlive it for a moment, and may still write to the profile. They share its
+  // standard error, so with a pipe there, "close" comes only when they've all gone.
+  const stdio = ["ignore", "ignore", "pipe", "pipe", "pipe"]
+  const chromium = spawn(process.env.CHROME_PATH ?? "chromium", flags, { stdio })
+  chromium.stderr.resume()
+  return chromium
 }
 
 // Returns a function that sends a DevTools command, and waits for its result.

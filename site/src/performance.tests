@@ -106,12 +106,17 @@ test "a split's ring has all but filled when it earns its voice" {
 
 // A link can hold any routes at all, and a piece can be replaced at any step. The proofs don't
 // cover a panic, or a position that isn't a number.
-test "any piece can be played, and swapped for any other" (first: Piece, second: Piece) {
-  set_time_limit(2m)
+test "any piece can be played, and swapped for any other during a split" (
+  first: Piece,
+  second: Piece,
+) {
+  set_time_limit(3m)
   var performance = Performance()
+  opening = Scene.first_light.piece()
+  while performance.splits().is_empty() { performance.step(opening) }
   for piece in [first, second] {
     expect performance.tones(piece).size > 0
-    play(edit performance, piece, 1)
+    for _ in 0..20 { performance.step(piece) }
     for tone in performance.tones(piece) {
       expect tone.center.distance_to(tone.center.kept_in_sea()) < 0.01
     }

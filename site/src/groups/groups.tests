@@ -81,6 +81,18 @@ test "fish that cross from one group to another don't end either" {
   }
 }
 
+test "a group keeps its voice when it meets more fish that have only just left another" {
+  var groups = Groups()
+  hold(edit groups, [134], 30)
+  small_group = groups.of_fish[143]
+  hold(edit groups, [100, 134], each(1, 28))
+  expect sizes(groups) == [134, 10]
+  for _ in 0..30 {
+    hold(edit groups, [100], 1)
+    expect sizes(groups) == [100, 44] and groups.of_fish[143] == small_group
+  }
+}
+
 test "a split waits for its voice, and its time apart counts up from the last meeting" {
   var groups = Groups()
   hold(edit groups, [100], 12)

@@ -73,6 +73,9 @@ pub fn Performance.step(edit self, piece: Piece) {
   // Groups only end, or trade fish, by meeting.
   claim @groups.changed_only_by(@school.clusters, old @groups)
 
+  // No voice drops out while its group is apart from the main body of every other.
+  claim @groups.ended_only_in_reunions(@school.clusters, old @groups)
+
   // The root stays where it is in a tie, and the other voices keep their places in the chord.
   claim keeps_root(old @choir, @choir) and keeps_seats(old @choir, @choir)
 

@@ -1,4 +1,4 @@
-import ./scenes { Scene }
+import ./scenes { Scene, ready_made_route }
 import ./sea/route
 
 fn play(edit performance: Performance, piece: Piece, seconds: Int) {
@@ -60,6 +60,29 @@ fn gap_round(group: GroupId, groups: Groups, places: [Vector]) -> F64 {
   }
 
   gap
+}
+
+test "fish that lose their voice in a crowded sea aren't given a new one within the beat" {
+  set_time_limit(2m)
+  var piece = Scene.first_light.piece()
+  for number in 3..=5 { piece.add_diver(ready_made_route(number)) }
+  var performance = Performance(), silenced = List<(Int, List<FishId>)>()
+  for _ in 0..120 * 30 {
+    before = copy performance.groups
+    performance.step(piece)
+    (of_fish, now) = (performance.groups.of_fish, performance.groups.history.now)
+    for group in Set.of(before.of_fish) {
+      if of_fish.has(group) { continue }
+      all_fish = List<FishId>.filled_by(school_size, fish => fish)
+      silenced.push((now, all_fish.filter(fish => before.of_fish[fish] == group)))
+    }
+
+    for (time, members) in silenced {
+      expect now - time >= beat or members.any(fish => before.of_fish.has(of_fish[fish]))
+    }
+  }
+
+  expect silenced.size >= 40
 }
 
 test "a tone is placed at the middle of its own fish" {

@@ -28,7 +28,7 @@ pub fn Groups.update(edit self, clusters: Partition, tempo: Tempo) {
   claim @history.is_next_after(old @history, clusters, tempo)
 
   claim @holds_together(clusters)
-  claim @changed_only_by(clusters, old self)
+  claim @changed_only_by(clusters, old self) and @ended_only_in_reunions(clusters, old self)
 
   // A group that wasn't there before has met no fish outside it for a full beat.
   claim every a: FishId {
@@ -72,6 +72,33 @@ pub spec fn Groups.changed_only_by(self, clusters: Partition, before: Groups) ->
     (@of_fish.has(before.of_fish[a]) or has_met_another)
       and (@of_fish[a] >= before.next_id or has_met_its_group)
   }
+}
+
+// A group only ends when its main body is swimming with another group's. Meeting fish that have
+// broken away isn't enough, since together they would earn a voice again within the beat.
+pub spec fn Groups.ended_only_in_reunions(self, clusters: Partition, before: Groups) -> Bool {
+  every fish: FishId {
+    @of_fish.has(before.of_fish[fish]) or is_reunion(before.of_fish, clusters, before.of_fish[fish])
+  }
+}
+
+spec fn is_reunion(of_fish: GroupOfFish, clusters: Partition, group: GroupId) -> Bool {
+  any other: FishId {
+    of_fish[other] != group
+      and is_main_part(of_fish, clusters, group, clusters.leaders[other])
+      and is_main_part(of_fish, clusters, of_fish[other], clusters.leaders[other])
+  }
+}
+
+// No part has more of the group's fish than this leader's does.
+spec fn is_main_part(of_fish: GroupOfFish, parts: Partition, group: GroupId, leader: Int) -> Bool {
+  every rival: Int {
+    fish_in_part(of_fish, parts, group, rival) <= fish_in_part(of_fish, parts, group, leader)
+  }
+}
+
+spec fn fish_in_part(of_fish: GroupOfFish, parts: Partition, group: GroupId, leader: Int) -> Int {
+  range_list(0, school_size).count(fish => of_fish[fish] == group and parts.leaders[fish] == leader)
 }
 
 // Fish that have been on different sides of a split for a beat aren't in one group, unless that

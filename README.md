@@ -24,6 +24,7 @@ The brief leaves open just what a split is, so these are the page's answers.
 
 - A **cluster** is a chain of fish that are close together right now. They have to come closer to join one than they have to go to leave it.
 - A **group** is what sings. Clusters that meet are one group at once. One that breaks away counts toward the group it left until none of its fish has met any other for a full beat. One fish is enough for a group.
+- A group's **main body** is the cluster that has most of its fish. Fish that have broken away join any main body that they meet, even a smaller one, and it keeps its voice.
 - The largest group has the root, and keeps it in a tie. Any other voice keeps its place in the chord unless it takes the root. With over seven groups, some may have to share a note, and one that's past the seventh place moves into the first of the seven that comes free.
 
 ### Proved
@@ -34,7 +35,7 @@ These hold at every step of every piece, wherever the fish have swum. They're cl
 - **The clusters are the chains of close neighbors,** found afresh at each step. Fish in one cluster are always in one group.
 - **A split earns a voice only after a full beat.** No fish in a new voice has shared a cluster with a fish outside it at any step of the last beat, even if the tempo has changed.
 - **It doesn't wait longer than that,** unless its group has, within that beat, swum with fish that are now in another.
-- **A group only ends by meeting another,** and a fish only changes to a group that's already there by meeting it.
+- **A group only ends when its main body meets another's,** and a fish only changes to a group that's already there by meeting it.
 - **Every voice is given a note of the current chord,** whether it's new or old. The largest group is given the root, and no other is. Up to seven voices never share a note.
 - **The root stays where it is in a tie.** Any other voice keeps its place in the chord, unless it takes the root or moves into the first seven places.
 

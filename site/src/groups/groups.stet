@@ -173,20 +173,27 @@ spec fn follows_bands(of_fish: GroupOfFish, bands: Partition) -> Bool {
   }
 }
 
-// Each cluster joins the group that most of its fish are in.
+// Puts all of each cluster's fish in one of their groups.
 fn reunited(of_fish: GroupOfFish, clusters: Partition) -> GroupOfFish {
   claim every fish: FishId { result[fish] == result[clusters.leaders[fish]] }
   claim every fish: FishId {
     has_member(of_fish, result[fish], clusters, clusters.leaders[fish])
   }
 
+  claim every fish: FishId {
+    result.has(of_fish[fish]) or is_reunion(of_fish, clusters, of_fish[fish])
+  }
+
+  mains = main_parts(of_fish, clusters)
   var chosen = of_fish
   for leader in 0..school_size {
     invariant every done in 0..leader {
-      if clusters.leaders[done] == done { has_member(of_fish, chosen[done], clusters, done) }
+      if clusters.leaders[done] == done { may_host(of_fish, chosen[done], clusters, done, mains) }
     }
 
-    if clusters.leaders[leader] == leader { chosen[leader] = main_group(of_fish, clusters, leader) }
+    if clusters.leaders[leader] == leader {
+      chosen[leader] = host_group(of_fish, clusters, leader, mains)
+    }
   }
 
   var joined = of_fish
@@ -198,10 +205,32 @@ spec fn has_member(of_fish: GroupOfFish, group: GroupId, parts: Partition, leade
   any fish: FishId { of_fish[fish] == group and parts.leaders[fish] == leader }
 }
 
-fn main_group(of_fish: GroupOfFish, clusters: Partition, leader: FishId) -> GroupId {
-  claim has_member(of_fish, result, clusters, leader)
+// The group that has most of a cluster's fish, of those whose main body is there. If it's all fish
+// that have broken away, then any of their groups may have it.
+fn host_group(
+  of_fish: GroupOfFish,
+  clusters: Partition,
+  leader: FishId,
+  mains: Map<GroupId, Int>,
+) -> GroupId {
+  claim may_host(of_fish, result, clusters, leader, mains)
 
-  commonest(clusters.members(leader).map(fish => of_fish[fish]))
+  present = clusters.members(leader).map(fish => of_fish[fish])
+  at_home = present.filter(group => mains[group] == leader)
+  if at_home.is_empty() { commonest(present) } else { commonest(at_home) }
+}
+
+spec fn may_host(
+  of_fish: GroupOfFish,
+  group: GroupId,
+  clusters: Partition,
+  leader: Int,
+  mains: Map<GroupId, Int>,
+) -> Bool {
+  has_member(of_fish, group, clusters, leader)
+    and (mains.get(group) == leader or every fish: FishId {
+      if clusters.leaders[fish] == leader { mains.get(of_fish[fish]) != leader }
+    })
 }
 
 // Makes a new group of each settled band that's apart from the bulk of its group. The new ids are
@@ -265,7 +294,9 @@ spec fn is_settled(of_fish: GroupOfFish, bands: Partition, fish: FishId) -> Bool
 // For each group, the leader of the part that has most of its fish, and so carries it on.
 fn main_parts(of_fish: GroupOfFish, parts: Partition) -> Map<GroupId, Int> {
   claim every fish: FishId { result.has(of_fish[fish]) }
-  claim every group, leader in result { has_member(of_fish, group, parts, leader) }
+  claim every group, leader in result {
+    has_member(of_fish, group, parts, leader) and is_main_part(of_fish, parts, group, leader)
+  }
 
   var mains = Map<GroupId, Int>()
   for group in of_fish {
@@ -276,10 +307,15 @@ fn main_parts(of_fish: GroupOfFish, parts: Partition) -> Map<GroupId, Int> {
 }
 
 fn main_part(of_fish: GroupOfFish, parts: Partition, group: GroupId) -> Int {
-  claim has_member(of_fish, group, parts, result)
+  claim has_member(of_fish, group, parts, result) and is_main_part(of_fish, parts, group, result)
 
   var leaders = List<Int>()
   for fish in 0..school_size {
+    invariant every leader: Int {
+      leaders.count(it => it == leader) == range_list(0, fish)
+        .count(done => of_fish[done] == group and parts.leaders[done] == leader)
+    }
+
     if of_fish[fish] == group { leaders.push(parts.leaders[fish]) }
   }
 
@@ -290,8 +326,16 @@ fn main_part(of_fish: GroupOfFish, parts: Partition, group: GroupId) -> Int {
 fn commonest(numbers: [Int]) -> Int {
   require not numbers.is_empty()
   claim numbers.has(result)
+  claim every rival: Int {
+    numbers.count(it => it == rival) <= numbers.count(it => it == result)
+  }
 
   var counts = Map<Int, Int>()
-  for number in numbers { counts.get_or_insert(number, 0) += 1 }
+  for at, number in numbers {
+    invariant every n: Int { (counts.get(n) else 0) == numbers[..at].count(it => it == n) }
+
+    counts.get_or_insert(number, 0) += 1
+  }
+
   counts.keys().max_by(number => (counts[number], -number)) else panic("there's a number")
 }

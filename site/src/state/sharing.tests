@@ -38,6 +38,19 @@ test "a link leaves one's own piece alone, and Undo reaches that even after a ch
   expect chord_names(tab) == ["Fmaj7", "Cadd9"]
 }
 
+test "one's own piece outlasts a change to a link in another tab, which is then closed" {
+  tab = open_page()
+  address = copied_link(tab)
+  tab.click("Add chord")
+  other = open_page(address: address)
+  other.type("Tempo", "67")
+  other.close()
+  wait(200ms)
+  expect chord_names(tab).size == 4 and tab.is_disabled("Undo")
+  pick_scene(tab, "Dadd9 Bm7 Gmaj7 Asus4 Dsus4")
+  expect chord_names(tab).size == 5 and tab.value("Tempo") == "66"
+}
+
 test "a link that's opened in the middle of a performance plays from the start" {
   tab = open_page()
   address = copied_link(tab)

@@ -25,6 +25,16 @@ test "a scene starts again from unison, and Undo brings back the piece that it r
   expect chord_names(tab)[0] == "Dadd9" and diver_numbers(tab) == ["1", "2", "3"]
 }
 
+test "a piece that a scene replaced can still be opened after a reload" {
+  tab = open_page()
+  tab.click("Add chord")
+  tab.click("Remove diver 1")
+  pick_scene(tab, "Slow Tide")
+  tab.reload()
+  pick_scene(tab, "Dadd9 Bm7 Gmaj7 Asus4 Dsus4")
+  expect chord_names(tab).size == 5 and diver_numbers(tab) == ["2"]
+}
+
 test "two tabs share one piece, and neither can undo the other's work" {
   (first, second) = (open_page(), open_page())
   first.click("Add diver")

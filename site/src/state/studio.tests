@@ -1,4 +1,6 @@
-import test_tabs { css, role, wait }
+import json
+import random
+import test_tabs { BrowserTab, css, role, wait }
 import ../helpers { chord_names, diver_numbers, open_page, pick_scene }
 
 with test_tabs
@@ -62,4 +64,48 @@ test "composing goes on when nothing can be saved" {
   tab.click("Add diver")
   tab.click("Add diver")
   expect diver_numbers(tab).size == 4 and tab.count(role(:alert)) == 1
+}
+
+type Move = compose | try_scene | open_link | reopen_last | undo | redo | reload | change_tabs
+
+// Each piece that's composed here gets a tempo of its own, faster than any scene's.
+fn own_tempo(tab: BrowserTab) -> Int? {
+  own = try json.try_decode<Piece>(try tab.stored(:local, "piece"))
+  if own.tempo > 76 { own.tempo } else { none }
+}
+
+// A run takes seconds in Chromium, so these are a few long ones, drawn from seeds.
+test "a composed piece only goes when it's rewritten, whatever else is done" {
+  set_time_limit(3m)
+  var tab = open_page(), replaced = Set<Int>()
+  var chance = random.new(each(0..4))
+  var moves = Move.all.list() + Move.all + List.filled(7, Move.compose)
+  chance.shuffle(edit moves)
+  tab.type("Tempo", "100")
+  for i, move in moves {
+    before = own_tempo(tab)
+    is_rewrite = move is :undo | :redo or (move == :compose and not tab.address().contains("piece"))
+    match move {
+      :compose => tab.type("Tempo", "{77 + i}")
+      :try_scene => pick_scene(tab, "Slow Tide")
+      :open_link => tab.visit("/#{link.fragment_for(Scene.carousel.piece())}")
+      :reopen_last => {
+        tab.click("Scenes")
+        for key in ["end", "enter"] { tab.press(key) }
+      }
+      :undo => tab.press("ctrl+z")
+      :redo => tab.press("ctrl+shift+z")
+      :reload => tab.reload()
+      :change_tabs => replace(edit tab, open_page()).close()
+    }
+
+    if before is some(tempo) and own_tempo(tab) != tempo and not is_rewrite { replaced.add(tempo) }
+  }
+
+  expect not replaced.is_empty()
+  tab.reload()
+  for tempo in replaced {
+    pick_scene(tab, "{tempo} bpm")
+    expect tab.value("Tempo") == "{tempo}"
+  }
 }

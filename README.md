@@ -11,7 +11,7 @@ It's written in Stet, whose pages are experimental, and it has only been tried i
 - **Pick a chord** above the score to rewrite it, or drag its handle to move it. There can be eight.
 - **Scenes** has pieces to start from. The link button copies a link to yours, and **Save score** downloads a picture of the last eight times through the chords.
 
-Your piece is kept in the browser, and changes can be undone. Opening someone's link doesn't replace your piece until you change theirs. Press `?` for the keys.
+Your piece is kept in the browser, and changes can be undone. Opening someone's link doesn't replace your piece until you change theirs. A piece that a link or a scene has replaced is listed under **Scenes**, from where you can open it again. Press `?` for the keys.
 
     stet run --watch    # serves it at http://127.0.0.1:8080
     stet prove          # proves the claims
@@ -75,7 +75,8 @@ Several of these follow the first scene's performance, so retuning the school wi
 | sea/ | Routes, and how the school swims |
 | groups/ | Which fish count as a group |
 | music/ | Chords, time, and who sings what |
-| piece.stet, performance.stet | What a person composes, and one step of playing it |
+| piece.stet, shelf.stet | What a person composes, and their earlier pieces |
+| performance.stet | One step of playing a piece |
 | audio/ | The synth, a plain function that runs on the audio thread |
 | score/, paint/ | The braid, and all that's painted on a canvas |
 | app.stet, state/, views/ | The page's vars and markup. Nothing else has any |

@@ -50,5 +50,5 @@ task greet {
 
   studio.forget_history()
   player.start_over()
-  toasts.show("This piece was shared with you. Your own is kept until you change this one.")
+  toasts.show("This piece was shared with you. If you change it, your own is kept under Scenes.")
 }

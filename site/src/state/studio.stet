@@ -11,6 +11,7 @@ import ../piece { Diver, DiverNumber, LapBeats, Piece, most_divers }
 import ../scenes { Scene, ready_made_route }
 import ../sea/route { Route }
 import ../sea/vector { Vector }
+import ../shelf { Shelf }
 
 // Undo would erase another tab's work, so the history starts again whenever that saves.
 live saved = storage.slot("piece", Scene.first_light.piece(), on.outside_change: forget_history())
@@ -19,6 +20,11 @@ live saved = storage.slot("piece", Scene.first_light.piece(), on.outside_change:
 pub live shared = link.piece_in(router.fragment())
 
 pub live piece = @shared else @saved.value
+
+// Undo doesn't outlast its tab, so a piece goes here before another takes its place.
+live shelf = storage.slot("shelf", Shelf())
+
+pub live earlier_pieces = @shelf.value.pieces
 
 var history = undo.History<Piece>.new(max_steps: 200)
 
@@ -41,9 +47,17 @@ fn change(make_change: fn(edit Piece), as_part_of: Burst? = none) {
 
 // The person's own piece goes in the history, so that Undo can still reach it.
 fn adopt_shared() {
+  shelve_own_piece()
   @history.record(@saved.value)
   @saved.set(@piece)
   router.replace("#")
+}
+
+fn shelve_own_piece() {
+  own = copy @saved.value
+  if @shelf.change(it => it.add(own)) and not @shelf.has_failed {
+    toasts.show("The piece that you were composing is kept under Scenes.")
+  }
 }
 
 pub fn undo_change() {
@@ -63,7 +77,10 @@ pub fn forget_history() {
   @burst = none
 }
 
-pub fn open_scene(scene: Scene) { change(it => it = scene.piece()) }
+pub fn open(other: Piece) {
+  shelve_own_piece()
+  change(it => it = other)
+}
 
 // Says so if there's no room.
 pub fn check_room_for_diver() -> Bool {

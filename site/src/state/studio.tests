@@ -37,6 +37,20 @@ test "a piece that a scene replaced can still be opened after a reload" {
   expect chord_names(tab).size == 5 and diver_numbers(tab) == ["2"]
 }
 
+test "Scenes lists each earlier piece once, latest first, and no scene twice" {
+  tab = open_page()
+  pick_scene(tab, "Still Water")
+  tab.click("Add diver")
+  pick_scene(tab, "Slow Tide")
+  expect tab.is_visible("The piece that you were composing is kept under Scenes.")
+  tab.click("Add diver")
+  for title in ["C Am F G", "Carousel", "Night Dive"] { pick_scene(tab, title) }
+  tab.click("Scenes")
+  expect tab.texts(css(".scene b"))[5..] == ["Fmaj7 Cadd9", "C Am F G"]
+  expect tab.texts(css(".scene small"))[5..]
+    == ["Yours, with 2 divers at 54 bpm", "Yours, with 1 diver at 60 bpm"]
+}
+
 test "two tabs share one piece, and neither can undo the other's work" {
   (first, second) = (open_page(), open_page())
   first.click("Add diver")
@@ -64,6 +78,17 @@ test "composing goes on when nothing can be saved" {
   tab.click("Add diver")
   tab.click("Add diver")
   expect diver_numbers(tab).size == 4 and tab.count(role(:alert)) == 1
+}
+
+test "a piece isn't said to be kept when nothing can be saved, and Undo still reaches it" {
+  tab = open_page()
+  tab.click("Add diver")
+  tab.set_storage_full(true)
+  pick_scene(tab, "Slow Tide")
+  expect diver_numbers(tab) == ["1"] and tab.count(role(:alert)) == 1
+  expect not tab.is_visible("The piece that you were composing is kept under Scenes.")
+  tab.click("Undo")
+  expect diver_numbers(tab) == ["1", "2", "3"]
 }
 
 type Move = compose | try_scene | open_link | reopen_last | undo | redo | reload | change_tabs

@@ -1,5 +1,7 @@
 import icons { Icon }
 import widgets/menus
+import ../music/spelling { chord_name }
+import ../piece { Piece }
 import ../scenes { Scene }
 import ../state/player
 import ../state/sharing
@@ -43,16 +45,22 @@ view SceneMenu() {
       <Icon name={icons.chevron_down}/>
     }
     for scene in Scene.all {
-      <menus.MenuItem class="scene" on.click={open(scene)}>
+      <menus.MenuItem class="scene" on.click={open(scene.piece())}>
         <b>{scene.title}</b>
         <small>{scene.blurb}</small>
+      </menus.MenuItem>
+    }
+    for i, piece in studio.earlier_pieces key i {
+      <menus.MenuItem class="scene" on.click={open(piece)}>
+        <b>{piece.progression.entries.map(entry => chord_name(entry.chord)).join(" ")}</b>
+        <small>"Yours, with {piece.divers.size.with_noun("diver", "divers")} at {piece.tempo} bpm"</small>
       </menus.MenuItem>
     }
   </menus.Menu>
 }
 
-fn open(scene: Scene) {
-  studio.open_scene(scene)
+fn open(piece: Piece) {
+  studio.open(piece)
   player.start_over()
 }
 

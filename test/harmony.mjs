@@ -19,6 +19,9 @@ await withPage({ setUps: [holdTheSea, installEar], files: earFiles }, async page
   await page.press("Listen")
   await until("the school starts in unison", notes, ["D3"])
 
+  const start = levelsOf("D3", await record(page, 2))
+  assertNear(start.left - start.right, 0, 0.5, "the lean of a school that's in the middle")
+
   // At 66 beats a minute, the second beat comes after 0.9 seconds and the third after 1.8.
   await record(page, 2)
   const strikes = []

@@ -100,6 +100,15 @@ export function levelsOf(name, { left, right, rate }) {
   return { left: decibels(a), right: decibels(b), both: decibels(a + b) }
 }
 
+// How much louder a held note would be made by whatever turned one click into these samples.
+export function gainAt(note, samples, rate) {
+  const step = (2 * Math.PI * hertzOf(note)) / rate
+  const [x, y] = [Math.cos, Math.sin].map(wave => {
+    return samples.reduce((sum, sample, i) => sum + sample * wave(step * i), 0)
+  })
+  return decibels(x ** 2 + y ** 2)
+}
+
 // The names of the notes that stand out, from the lowest up, without their overtones.
 export function notesIn(recording) {
   if (levelOf(recording) < -90) return []

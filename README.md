@@ -63,7 +63,7 @@ A piece from a link or from the browser's storage is refused unless it keeps its
 - How the fish swim, and that an empty sea brings them back to unison. Which group carries on at a split or a reunion, and which free place a voice takes.
 - That a diver's path is closed and stays in the sea.
 - The synth's samples, which are measured for pitch, loudness, stereo place, brightness, bells, slides and clicks. A voice is born on its note, but it passes through others as it slides to a new chord, a new place in the chord or a reunion.
-- What reaches the speakers from the built page. test/harmony.mjs hears the notes of up to three voices, their sides and loudness, the beat and the volume. test/listen.mjs hears that Pause, Mute, no volume and a hidden tab are silent. Nobody has judged the sound by ear.
+- What reaches the speakers from the built page. test/harmony.mjs hears the notes of up to three voices, their sides and loudness, the beat and the volume. test/listen.mjs hears that Pause, Mute, no volume and a hidden tab are silent. test/echo.mjs measures that the echo moves no note to one side, and keeps their levels within 3 decibels of each other. Nobody has judged the sound by ear.
 - All that the page shows and does: the lists, the sea, the braid, drawing, undo, saving and links. test/score.mjs reads the braid and the chords' names back from a saved picture.
 
 Several of these follow the first scene's performance, so retuning the school will change what they expect.

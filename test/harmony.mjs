@@ -8,7 +8,6 @@ import { earFiles, installEar, levelOf, levelsOf, notesIn, record, strikesOn } f
 await withPage({ setUps: [holdTheSea, installEar], files: earFiles }, async page => {
   const notes = async () => notesIn(await record(page, 1))
 
-  // The echo colors each side by a few decibels, so only a clear lead counts.
   async function sidesOf(...names) {
     const recording = await record(page, 1)
     return names.map(name => levelsOf(name, recording)).map(({ left, right }) => {
@@ -47,7 +46,7 @@ await withPage({ setUps: [holdTheSea, installEar], files: earFiles }, async page
 
   // A quarter of the fish have a quarter of the power, which is 6 decibels less.
   const full = await record(page, 2)
-  assertNear(levelsOf("D4", full).both - levelsOf("A3", full).both, 6, 3, "a large group's lead")
+  assertNear(levelsOf("D4", full).both - levelsOf("A3", full).both, 6, 1.5, "a large group's lead")
 
   // Half the volume is a quarter of the amplitude, which is 12 decibels less.
   await page.set("Volume", 45)

@@ -8,7 +8,11 @@ import ./player
 import ./studio
 
 const echo_seconds = 3.2
-const echo_level = 0.45
+
+// An echo adds to some held notes and takes from others, so a louder one would outweigh a group's
+// size. Which notes those are depends on the sample rate, so that's the same on every device.
+const echo_level = 0.13
+const sample_rate = 48_000
 
 // A browser allows sound only after a click or a key press, so this is made at the first of those.
 var context: AudioContext? = none
@@ -20,7 +24,10 @@ pub fn set_volume(percent: Int) { @volume = percent }
 
 pub fn toggle() {
   if not window.supports("AudioContext") { return give_up() }
-  if @context is none { @context = AudioContext(latency_hint: :playback) }
+  if @context is none {
+    @context = AudioContext(latency_hint: :playback, sample_rate: sample_rate)
+  }
+
   @is_on = not @is_on
   if not @is_on { return }
   wake()
@@ -65,19 +72,17 @@ fn current_cue() -> Cue {
   Cue.of(player.performance, studio.piece, if is_heard { @volume } else { 0 })
 }
 
-// Noise that dies away sounds like a large hall. Dulling it puts the hall under water.
+// Noise that dies away sounds like a large hall. Dulling it puts the hall under water. Both sides
+// get the same noise, since any difference between them would move a note from its place.
 fn echo(audio: AudioContext) -> ConvolverNode {
   length = (audio.sample_rate * echo_seconds).to_int_clamped(1)
-  buffer = audio.create_buffer(2, length, audio.sample_rate)
-  for channel in 0..2 {
-    var chance = random.new(channel), dulled = 0.0, samples = List<F32>()
-    for i in 0..length {
-      dulled += (chance.float() - 0.5 - dulled) * 0.3
-      samples.push(F32(dulled * (1.0 - F64(i) / F64(length)).powi(3)))
-    }
-
-    buffer.copy_to_channel(Float32Array(samples), channel)
+  var chance = random.new(0), dulled = 0.0, samples = List<F32>()
+  for i in 0..length {
+    dulled += (chance.float() - 0.5 - dulled) * 0.3
+    samples.push(F32(dulled * (1.0 - F64(i) / F64(length)).powi(3)))
   }
 
+  buffer = audio.create_buffer(2, length, audio.sample_rate)
+  for channel in 0..2 { buffer.copy_to_channel(Float32Array(samples), channel) }
   ConvolverNode(audio, buffer: buffer)
 }

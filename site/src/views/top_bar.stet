@@ -53,7 +53,9 @@ view SceneMenu() {
     for i, piece in studio.earlier_pieces key i {
       <menus.MenuItem class="scene" on.click={open(piece)}>
         <b>{piece.progression.entries.map(entry => chord_name(entry.chord)).join(" ")}</b>
-        <small>"Yours, with {piece.divers.size.with_noun("diver", "divers")} at {piece.tempo} bpm"</small>
+        <small>
+          "Yours, with {piece.divers.size.with_noun("diver", "divers")} at {piece.tempo} bpm"
+        </small>
       </menus.MenuItem>
     }
   </menus.Menu>

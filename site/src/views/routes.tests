@@ -32,6 +32,23 @@ test "a loop that's drawn becomes a diver's route, just where it was drawn" {
   expect tab.value("Lap of diver 3") == "8"
 }
 
+const pen = "Draw a route with the keys"
+
+fn press_all(tab: BrowserTab, keys: Str) {
+  for key in keys.split(' ') { tab.press(key) }
+}
+
+test "a loop can be drawn with the keys alone" {
+  tab = open_page()
+  tab.focus("Listen")
+  tab.press("tab")
+  expect tab.is_focused(pen)
+  press_all(tab, "space right right right right space up up up space")
+  press_all(tab, "left left left left enter")
+  expect diver_numbers(tab) == ["1", "2", "3"]
+  expect last_route_spans(tab, [600.0, 240.0, 720.0, 330.0])
+}
+
 test "a click draws nothing, and says what to do" {
   tab = open_page()
   drag_through(tab, [(100, 100), (105, 100)])

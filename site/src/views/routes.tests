@@ -1,5 +1,8 @@
+import json
+import random
 import test_tabs { BrowserTab, css, wait }
 import ../helpers { diver_numbers, drag_through, open_page, sea_scale }
+import ../piece { Piece }
 
 with test_tabs
 
@@ -47,6 +50,42 @@ test "a loop can be drawn with the keys alone" {
   press_all(tab, "left left left left enter")
   expect diver_numbers(tab) == ["1", "2", "3"]
   expect last_route_spans(tab, [600.0, 240.0, 720.0, 330.0])
+}
+
+fn last_route(tab: BrowserTab) -> Route {
+  text = tab.stored(:local, "piece") else panic("the piece was saved")
+  json.decode<Piece>(text).divers.last()?.route else panic("there's a diver")
+}
+
+test "the keys draw the same route as the pointer, whatever its shape" {
+  set_time_limit(2m)
+  var chance = random.new(each(0..3)), x = 600, y = 330
+  corners = List.filled_by(5, _ => (30 + 30 * chance.below(39), 30 + 30 * chance.below(21)))
+  tab = open_page()
+  drag_through(tab, corners)
+  tab.pointer_up()
+  by_pointer = last_route(tab)
+
+  tab.focus(pen)
+  for (to_x, to_y) in corners {
+    for _ in 0..(to_x - x).abs() / 30 {
+      tab.press(if to_x < x { "left" } else { "right" })
+    }
+
+    for _ in 0..(to_y - y).abs() / 30 {
+      tab.press(if to_y < y { "up" } else { "down" })
+    }
+
+    tab.press("space")
+    (x, y) = (to_x, to_y)
+  }
+
+  tab.press("enter")
+  expect diver_numbers(tab) == ["1", "2", "3", "4"]
+  by_keys = last_route(tab)
+  for i, arc in by_keys.arcs() {
+    expect arc.control.distance_to(by_pointer.arcs()[i].control) < 4.0
+  }
 }
 
 test "a click draws nothing, and says what to do" {

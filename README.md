@@ -7,7 +7,7 @@ It's written in Stet, whose pages are experimental, and it has only been tried i
 ## Using it
 
 - Press **Listen**. Headphones are best, since each group is heard from its own side.
-- **Draw a loop** in the sea, and a diver swims it. There can be five. Drag a numbered buoy to move a route, or focus it and use the arrow keys.
+- **Draw a loop** in the sea, and a diver swims it. There can be five. Drag a numbered buoy to move a route, or focus it and use the arrow keys. To draw with the keys, press Tab until a pen appears in the sea.
 - **Pick a chord** above the score to rewrite it, or drag its handle to move it. There can be eight.
 - **Scenes** has pieces to start from. The link button copies a link to yours, and **Save score** downloads a picture of the last eight times through the chords.
 

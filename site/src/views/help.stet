@@ -40,7 +40,8 @@ pub view Help() {
     <p>
       <b>"Draw a loop in the sea,"</b>
       " and a diver swims it in time with the music. The snappers keep clear of divers, so a route "
-      "through the middle of the school cuts it in two."
+      "through the middle of the school cuts it in two. With no mouse, press Tab until a pen "
+      "appears in the sea."
     </p>
     <p>
       <b>"Every group sings."</b>

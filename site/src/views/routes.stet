@@ -5,6 +5,7 @@ import ../piece { Diver, DiverNumber }
 import ../sea/route { Route }
 import ../sea/vector { Vector, sea_height, sea_width }
 import ../state/studio
+import ./pen { Pen, direction_of }
 
 const nudge_distance = 15.0
 
@@ -30,7 +31,9 @@ pub view Routes() {
     <svg viewBox="0 0 {sea_width} {sea_height}" preserveAspectRatio="none" aria-hidden="true">
       for diver in @divers { <path class="route" d={outline(diver.route)}/> }
       if @gesture is some(:drawing(stroke)) { <Stroke points={stroke}/> }
+      if pen.is_held { <Stroke points={pen.stroke}/> }
     </svg>
+    <Pen/>
     for diver in @divers { <Buoy diver={diver}/> }
     if @gesture is none { <p class="hint">{hint()}</p> }
   </div>
@@ -39,6 +42,8 @@ pub view Routes() {
 fn hint() -> Str {
   if studio.piece.free_number() is none {
     "Drag a numbered buoy to move its route."
+  } else if pen.is_held {
+    pen.instructions
   } else if studio.piece.divers.is_empty() {
     "Draw a loop through the school, and a diver will swim it."
   } else {
@@ -69,12 +74,8 @@ view Buoy(diver: Diver) {
 
 fn steer(number: DiverNumber, event: KeyEvent) {
   match event.key {
-    "ArrowLeft" => studio.nudge_route(number, Vector { x: -nudge_distance })
-    "ArrowRight" => studio.nudge_route(number, Vector { x: nudge_distance })
-    "ArrowUp" => studio.nudge_route(number, Vector { y: -nudge_distance })
-    "ArrowDown" => studio.nudge_route(number, Vector { y: nudge_distance })
     "Delete" | "Backspace" => studio.remove_diver(number)
-    else => return
+    else => studio.nudge_route(number, (direction_of(event) else return) * nudge_distance)
   }
 
   event.prevent_default()

@@ -35,7 +35,7 @@ test "a loop that's drawn becomes a diver's route, just where it was drawn" {
   expect tab.value("Lap of diver 3") == "8"
 }
 
-const pen = "Draw a route with the keys"
+const pen_name = "Draw a route with the keys"
 
 fn press_all(tab: BrowserTab, keys: Str) {
   for key in keys.split(' ') { tab.press(key) }
@@ -45,11 +45,24 @@ test "a loop can be drawn with the keys alone" {
   tab = open_page()
   tab.focus("Listen")
   tab.press("tab")
-  expect tab.is_focused(pen)
+  expect tab.is_focused(pen_name)
   press_all(tab, "space right right right right space up up up space")
   press_all(tab, "left left left left enter")
   expect diver_numbers(tab) == ["1", "2", "3"]
+  tab.press("tab")
   expect last_route_spans(tab, [600.0, 240.0, 720.0, 330.0])
+}
+
+test "the pen keeps its corners while it's put down, until Escape abandons them" {
+  tab = open_page()
+  tab.focus(pen_name)
+  press_all(tab, "space right right space down down tab")
+  expect tab.count(css(".stroke")) == 0
+  tab.press("shift+tab")
+  expect tab.attribute(css(".stroke"), "points") == "600,330 660,330 660,390"
+  expect tab.is_visible("Arrow keys move the pen, Space marks a corner, and Enter closes the loop.")
+  press_all(tab, "escape enter")
+  expect tab.attribute(css(".stroke"), "points") == "660,390" and diver_numbers(tab) == ["1", "2"]
 }
 
 fn last_route(tab: BrowserTab) -> Route {
@@ -66,7 +79,7 @@ test "the keys draw the same route as the pointer, whatever its shape" {
   tab.pointer_up()
   by_pointer = last_route(tab)
 
-  tab.focus(pen)
+  tab.focus(pen_name)
   for (to_x, to_y) in corners {
     for _ in 0..(to_x - x).abs() / 30 {
       tab.press(if to_x < x { "left" } else { "right" })

@@ -45,6 +45,18 @@ test "a new diver is painted at its buoy, and swims away from it" {
   expect not colors_under(tab, buoy).any(color => color.b > 240)
 }
 
+test "a new diver begins at its buoy, even if one with its number left while the sea was paused" {
+  set_time_limit(2m)
+  tab = open_page()
+  tab.click("Add diver")
+  wait(2s)
+  tab.click("Pause")
+  tab.click("Remove diver 3")
+  tab.click("Add diver")
+  wait(1s)
+  expect colors_under(tab, css(".routes .buoy", text: "3")).any(color => color.b > 240)
+}
+
 // Whether a pale line crosses the water just above where the second split happens.
 fn shows_ring(tab: BrowserTab) -> Bool {
   colors = List.filled_by(50, i => tab.color_at(css(".sea canvas"), 545.0, F64(185 + i)))

@@ -45,16 +45,26 @@ test "a new diver is painted at its buoy, and swims away from it" {
   expect not colors_under(tab, buoy).any(color => color.b > 240)
 }
 
+type Exit = by_button | by_key | by_undo | in_another_tab
+
 test "a new diver begins at its buoy, even if one with its number left while the sea was paused" {
   set_time_limit(2m)
   tab = open_page()
   tab.click("Add diver")
   wait(2s)
   tab.click("Pause")
-  tab.click("Remove diver 3")
+  buoy = css(".routes .buoy", text: "3")
+  match each(Exit.by_button, Exit.by_key, Exit.by_undo, Exit.in_another_tab) {
+    :by_button => tab.click("Remove diver 3")
+    :by_key => tab.press_in(buoy, "delete")
+    :by_undo => tab.click("Undo")
+    :in_another_tab => open_page().click("Remove diver 3")
+  }
+
+  wait(200ms)
   tab.click("Add diver")
   wait(1s)
-  expect colors_under(tab, css(".routes .buoy", text: "3")).any(color => color.b > 240)
+  expect colors_under(tab, buoy).any(color => color.b > 240)
 }
 
 // Whether a pale line crosses the water just above where the second split happens.

@@ -94,10 +94,15 @@ fn Performance.weave(edit self, piece: Piece) {
   @braid.add_stitch(position, chord_count, @chord(piece), voices)
 }
 
-// A diver that's out of the water waits at the start, ready for its next route.
 fn Performance.move_divers(edit self, piece: Piece) {
+  @rest_absent_divers(piece)
+  for diver in piece.divers { @laps[diver.number - 1] += laps_per_step(diver, piece) }
+}
+
+// A diver that's out of the water waits at the start, ready for its next route.
+pub fn Performance.rest_absent_divers(edit self, piece: Piece) {
   for i, edit laps in @laps {
-    laps = if piece.diver(i + 1) is some(diver) { laps + laps_per_step(diver, piece) } else { 0.0 }
+    if piece.diver(i + 1) is none { laps = 0.0 }
   }
 }
 

@@ -29,6 +29,13 @@ pub fn start_over() {
 
 pub fn toggle_playing() { @is_playing = not @is_playing }
 
+// A step does this too, but a diver can leave while the sea is paused.
+task rest_divers {
+  restart on studio.piece
+
+  @performance.rest_absent_divers(studio.piece)
+}
+
 task keep_time {
   run while @is_playing
 

@@ -34,7 +34,7 @@ These hold at every step of every piece, wherever the fish have swum. They're cl
 - **Every fish counts toward exactly one group.** Each group has one voice, whose size is the number of its fish, and the sizes add up to 144. The school begins as one group.
 - **The clusters are the chains of close neighbors,** found afresh at each step. Fish in one cluster are always in one group.
 - **A split earns a voice only after a full beat.** No fish in a new voice has shared a cluster with a fish outside it at any step of the last beat, even if the tempo has changed.
-- **It doesn't wait longer than that,** unless its group has, within that beat, swum with fish that are now in another.
+- **It doesn't wait longer than that,** unless its group has, within that beat, swum with fish that are now in another. Even then, fish that have met no others for a beat either have a group to themselves, or are the largest part of the old one.
 - **A group only ends when its main body meets another's,** and a fish only changes to a group that's already there by meeting it.
 - **Every voice is given a note of the current chord,** whether it's new or old. The largest group is given the root, and no other is. Up to seven voices never share a note.
 - **The root stays where it is in a tie.** Any other voice keeps its place in the chord, unless it takes the root or moves into the first seven places.

@@ -38,6 +38,7 @@ pub type Performance {
     identical(@school, old @school)
       and identical(@groups, old @groups)
       and identical(@choir, old @choir)
+      and identical(@playhead, old @playhead)
   }
 
 pub fn Performance.new() -> Performance {
@@ -69,6 +70,9 @@ pub fn Performance.step(edit self, piece: Piece) {
       if is_new and @groups.history.have_met(a, b) { @groups.of_fish[a] == @groups.of_fish[b] }
     }
   }
+
+  // Fish that have made a clean break for a beat don't wait on what the rest of their group does.
+  claim @groups.keeps_no_stray_waiting()
 
   // Groups only end, or trade fish, by meeting.
   claim @groups.changed_only_by(@school.clusters, old @groups)

@@ -41,6 +41,7 @@ pub fn Groups.update(edit self, clusters: Partition, tempo: Tempo) {
 
   // No split is kept waiting for longer than that.
   claim follows_bands(@of_fish, @history.bands()) and @keeps_no_split_waiting()
+  claim @keeps_no_stray_waiting()
 
   @history.record(clusters, tempo)
   @of_fish = split(reunited(@of_fish, clusters), @history.bands(), @next_id)
@@ -111,6 +112,20 @@ pub spec fn Groups.keeps_no_split_waiting(self) -> Bool {
           @of_fish[a] != @of_fish[b] or @has_met_outsiders(@of_fish[a])
         }
       }
+    }
+  }
+}
+
+// Even then, fish of one group that have met no others for a beat are the largest part of their
+// group, so they've either earned a voice or carried on the old one.
+pub spec fn Groups.keeps_no_stray_waiting(self) -> Bool {
+  settled_bands_lead(@of_fish, @history.bands())
+}
+
+spec fn settled_bands_lead(of_fish: GroupOfFish, bands: Partition) -> Bool {
+  every fish: FishId {
+    if is_settled(of_fish, bands, fish) {
+      is_main_part(of_fish, bands, of_fish[fish], bands.leaders[fish])
     }
   }
 }
@@ -247,6 +262,7 @@ fn split(of_fish: GroupOfFish, bands: Partition, first_id: GroupId) -> GroupOfFi
 
   claim every fish: FishId { result.has(of_fish[fish]) }
   claim follows_bands(result, bands)
+  claim settled_bands_lead(result, bands)
 
   mains = main_parts(of_fish, bands)
   settled = settled_bands(of_fish, bands)
@@ -260,7 +276,58 @@ fn split(of_fish: GroupOfFish, bands: Partition, first_id: GroupId) -> GroupOfFi
     has_member(parted, of_fish[fish], bands, mains[of_fish[fish]])
   }
 
+  prove every fish: FishId {
+    if is_settled(parted, bands, fish) {
+      is_main_part(parted, bands, parted[fish], bands.leaders[fish])
+    }
+  } by {
+    if is_settled(parted, bands, fish) {
+      if parted[fish] < first_id {
+        prove every other: FishId {
+          if bands.are_together(fish, other) { parted[other] == of_fish[other] }
+        }
+
+        prove is_settled(of_fish, bands, fish)
+        prove mains.get(of_fish[fish]) == bands.leaders[fish]
+        prove is_main_part(of_fish, bands, parted[fish], bands.leaders[fish])
+      } else {
+        prove every other: FishId {
+          parted[other] != parted[fish] or bands.leaders[other] == bands.leaders[fish]
+        }
+      }
+
+      stays_main(of_fish, parted, bands, parted[fish], bands.leaders[fish])
+    }
+  }
+
   parted
+}
+
+// A part that's all of a group is its main part. So is one that was, if only other parts have left.
+proof fn stays_main(
+  before: GroupOfFish,
+  after: GroupOfFish,
+  parts: Partition,
+  group: GroupId,
+  leader: Int,
+) {
+  spec is_whole = every fish: FishId { after[fish] != group or parts.leaders[fish] == leader }
+
+  require is_whole
+    or (is_main_part(before, parts, group, leader) and every fish: FishId {
+      after[fish] == before[fish] or (after[fish] != group and parts.leaders[fish] != leader)
+    })
+
+  claim is_main_part(after, parts, group, leader)
+
+  prove every rival: Int {
+    fish_in_part(after, parts, group, rival) <= fish_in_part(after, parts, group, leader)
+  } by {
+    if not is_whole {
+      prove fish_in_part(after, parts, group, rival) <= fish_in_part(before, parts, group, rival)
+      prove fish_in_part(after, parts, group, leader) == fish_in_part(before, parts, group, leader)
+    }
+  }
 }
 
 // This is true at the leader of each band that's settled.

@@ -93,6 +93,16 @@ test "a group keeps its voice when it meets more fish that have only just left a
   }
 }
 
+test "a clean split gets its voice on time, even while the rest of its group is trading fish" {
+  var groups = Groups()
+  hold(edit groups, [90], 30)
+  hold(edit groups, [10, 90], 20)
+  hold(edit groups, [10, 80], 9)
+  expect sizes(groups) == [80, 64]
+  hold(edit groups, [10, 80], 1)
+  expect sizes(groups) == [70, 64, 10]
+}
+
 test "a split waits for its voice, and its time apart counts up from the last meeting" {
   var groups = Groups()
   hold(edit groups, [100], 12)

@@ -319,15 +319,6 @@ proof fn stays_main(
     })
 
   claim is_main_part(after, parts, group, leader)
-
-  prove every rival: Int {
-    fish_in_part(after, parts, group, rival) <= fish_in_part(after, parts, group, leader)
-  } by {
-    if not is_whole {
-      prove fish_in_part(after, parts, group, rival) <= fish_in_part(before, parts, group, rival)
-      prove fish_in_part(after, parts, group, leader) == fish_in_part(before, parts, group, leader)
-    }
-  }
 }
 
 // This is true at the leader of each band that's settled.

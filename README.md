@@ -4,6 +4,14 @@ A school of fish sings one note until your looping divers split it, and every se
 
 It's written in Stet, whose pages are experimental, and it has only been tried in Chromium.
 
+## Open questions
+
+- **Should a voice have to last a beat, as a split does?** Groups that meet are one at once, so about a quarter of First Light's voices end within a beat of being born. The root can also change hands and back within one. Holding either for a beat would be steadier, but the sound would lag the fish, and the largest group wouldn't always have the root.
+- **May groups share a note?** With over seven they may, since a triad has just seven notes in the voices' range. No scene makes that many in ten minutes, but five divers can make twelve. The alternatives are a wider range, or a limit on voices.
+- **Is the echo loud enough?** It's kept faint, since a louder one makes some notes outweigh a group of twice the size.
+- **Should the playhead follow its chord?** It keeps its place in the row, so moving the chord that's playing, or removing an earlier one, changes the chord at once.
+- **What else should be kept?** The score and Undo last only as long as the tab, and a scene or a link begins a new score. Earlier pieces are kept for good, with no way to name or delete one.
+
 ## Using it
 
 - Press **Listen**. Headphones are best, since each group is heard from its own side.
@@ -41,8 +49,12 @@ These hold at every step of every piece, wherever the fish have swum. They're cl
 
 These are claimed in site/src/audio.
 
-- **The synth is told just those voices,** with their notes, sizes and places, and the playhead's beat. Each gets a singer that aims at its note, and a new singer starts right on it.
-- Working out the voices, passing them to the singers and making the samples never panic.
+- **The synth is told just those voices,** with their notes and sizes, and the playhead's beat. Each gets a singer that aims at its note, and a new singer starts right on it.
+- Working out the voices' notes, passing them to the singers and making the samples never panic.
+
+This is claimed in site/src/shelf.stet.
+
+- **Keeping one earlier piece never drops another,** and a piece is only left out if it's one of the scenes. That the page keeps yours whenever it's replaced is only tested.
 
 ### Where the proofs stop
 
@@ -50,21 +62,22 @@ They take these from the code, and tests hold each to an answer that was worked 
 
 - How close two fish have to be to count as neighbors.
 - How many steps make a beat, and that the page takes 30 steps a second.
+- Where a group is, and the loudness and stereo place that its size and position give it.
 - Which chord and which beat are current, and that the chords have their textbook notes and names.
 
 They don't cover the page's own state, which calls the step and keeps the synth told, or the samples that a singer makes. A step that panicked would stop the sea, and that none does is only tested, on generated pieces.
 
 ### Checked as it runs
 
-A piece from a link or from the browser's storage is refused unless it keeps its type's rules, such as five divers at most, one to eight chords and routes that lie in the sea.
+A piece from a link or from the browser's storage is refused unless it keeps its type's rules, such as five divers at most, one to eight chords and routes that lie in the sea. If the saved piece is refused, the page opens on the first scene.
 
 ### Only tested
 
-- How the fish swim, and that an empty sea brings them back to unison. Which group carries on at a split or a reunion, and which free place a voice takes.
+- How the fish swim, and that an empty sea brings them back to unison. Which group carries on at a reunion, and which free place a voice takes. That fish who lose their voice aren't given a new one within the beat.
 - That a diver's path is closed and stays in the sea.
 - The synth's samples, which are measured for pitch, loudness, stereo place, brightness, bells, slides and clicks. A voice is born on its note, but it passes through others as it slides to a new chord, a new place in the chord or a reunion.
 - What reaches the speakers from the built page. test/harmony.mjs hears the notes of up to three voices, their sides and loudness, the beat and the volume. test/listen.mjs hears that Pause, Mute, no volume and a hidden tab are silent. test/echo.mjs measures that the echo moves no note to one side, and keeps their levels within 3 decibels of each other. Nobody has judged the sound by ear.
-- All that the page shows and does: the lists, the sea, the braid, drawing, undo, saving and links. test/score.mjs reads the braid and the chords' names back from a saved picture.
+- All that the page shows and does: the lists, the sea, the braid, drawing by pointer or by keys, undo, saving and links. test/score.mjs reads the braid and the chords' names back from a saved picture.
 
 Several of these follow the first scene's performance, so retuning the school will change what they expect.
 

@@ -74,7 +74,7 @@ pub fn School.swim(edit self, divers: [Vector]) {
   @fish = @fish.map(fish => {
     var homing = (lure - fish.position).with_length(lure_push)
 
-    // In an empty sea the school closes ranks, so that it's never split by anything but a diver.
+    // In an empty sea the school closes ranks. Groups that meet head on may still part once more.
     if divers.is_empty() { homing += (middle - fish.position).with_length(calm_push) }
     fish.pushed(schooling(fish, @fish) + fear(fish, divers) + shyness_of_edges(fish) + homing)
   })

@@ -8,7 +8,7 @@ It's written in Stet, whose pages are experimental, and it has only been tried i
 
 - **Should a voice have to last a beat, as a split does?** Groups that meet are one at once, so about a quarter of First Light's voices end within a beat of being born. The root can also change hands and back within one. Holding either for a beat would be steadier, but the sound would lag the fish, and the largest group wouldn't always have the root.
 - **May groups share a note?** With over seven they may, since a triad has just seven notes in the voices' range. No scene makes that many in ten minutes, but five divers can make twelve. The alternatives are a wider range, or a limit on voices.
-- **Is the echo loud enough?** It's kept faint, since a louder one makes some notes outweigh a group of twice the size.
+- **Is the echo loud enough?** It's kept faint, since with a louder one, a group on one note can be louder than twice the fish on another.
 - **Should the playhead follow its chord?** It keeps its place in the row, so moving the chord that's playing, or removing an earlier one, changes the chord at once.
 - **What else should be kept?** The score and Undo last only as long as the tab, and a scene or a link begins a new score. Earlier pieces are kept for good, with no way to name or delete one.
 

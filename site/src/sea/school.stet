@@ -74,7 +74,7 @@ pub fn School.swim(edit self, divers: [Vector]) {
   @fish = @fish.map(fish => {
     var homing = (lure - fish.position).with_length(lure_push)
 
-    // In an empty sea the school closes ranks. Groups that meet head on may still part once more.
+    // In an empty sea the school closes ranks, though it may part again just after a reunion.
     if divers.is_empty() { homing += (middle - fish.position).with_length(calm_push) }
     fish.pushed(schooling(fish, @fish) + fear(fish, divers) + shyness_of_edges(fish) + homing)
   })

@@ -44,7 +44,9 @@ test "Scenes lists each earlier piece once, latest first, and no scene twice" {
   pick_scene(tab, "Slow Tide")
   expect tab.is_visible("The piece that you were composing is kept under Scenes.")
   tab.click("Add diver")
-  for title in ["C Am F G", "Carousel", "Night Dive"] { pick_scene(tab, title) }
+  pick_scene(tab, "C Am F G")
+  expect chord_names(tab) == ["C", "Am", "F", "G"] and diver_numbers(tab) == ["1"]
+  for title in ["Carousel", "Night Dive"] { pick_scene(tab, title) }
   tab.click("Scenes")
   expect tab.texts(css(".scene b"))[5..] == ["Fmaj7 Cadd9", "C Am F G"]
   expect tab.texts(css(".scene small"))[5..]

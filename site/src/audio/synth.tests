@@ -193,3 +193,50 @@ test "a cue has the beat of the chord, and the square of the volume" {
   expect beats == [0, 1, 2, 3, 4, 5, 6, 7, 0, 1]
   expect [0, 50, 100].map(percent => Cue.of(performance, piece, percent).volume) == [0.0, 0.25, 1.0]
 }
+
+// Takes so many steps, and tells the synth of each, as the page does.
+fn perform(
+  edit performance: Performance,
+  edit synth: Synth,
+  piece: Piece,
+  steps: Int,
+) -> Recording {
+  var recording = Recording {}
+  for _ in 0..steps {
+    performance.step(piece)
+    synth.follow(Cue.of(performance, piece, 100))
+    heard = listen(edit synth, 0.03)
+    recording.left.extend(heard.left)
+    recording.right.extend(heard.right)
+  }
+
+  recording
+}
+
+// At the next step, which is at 73.3 seconds, 33 fish earn A3 on the right. They have it for one.
+fn slow_tide_before_its_blip() -> (Performance, Synth) {
+  piece = Scene.slow_tide.piece()
+  var performance = Performance(), synth = Synth(rate)
+  for _ in 0..2188 { performance.step(piece) }
+  _ = perform(edit performance, edit synth, piece, 10)
+  (performance, synth)
+}
+
+test "a voice whose group lasts one step is heard on its note for a beat, and then slides away" {
+  set_time_limit(2m)
+  piece = Scene.slow_tide.piece()
+  var (performance, synth) = slow_tide_before_its_blip()
+  _ = perform(edit performance, edit synth, piece, 1)
+  expect performance.tones(piece).map(tone => (tone.size, tone.note)) == [(111, 53), (33, 57)]
+  _ = perform(edit performance, edit synth, piece, 1)
+  expect performance.tones(piece).size == 1
+
+  // Its bell is an octave up.
+  early = perform(edit performance, edit synth, piece, 8).right
+  expect strength(early, 2.0 * a3) > 0.03
+  _ = perform(edit performance, edit synth, piece, 16)
+  expect strength(perform(edit performance, edit synth, piece, 8).right, a3) > 0.03
+
+  // That was 74.4 seconds.
+  expect strength(perform(edit performance, edit synth, piece, 8).right, a3) < 0.01
+}

@@ -1,5 +1,6 @@
 // These listen to the samples themselves.
 import math { tau }
+import random
 import ../scenes { Scene }
 import ../sea/vector { Vector }
 
@@ -239,4 +240,53 @@ test "a voice whose group lasts one step is heard on its note for a beat, and th
 
   // That was 74.4 seconds.
   expect strength(perform(edit performance, edit synth, piece, 8).right, a3) < 0.01
+}
+
+// `tone` is what a voice last showed in the list, and `age` is in 1,800ths of a beat.
+data Listed { tone: Tone, age: Int = 0 }
+
+// What should be sounding, worked out from nothing but the list of voices after each step.
+fn due_to_sound(
+  listed: Map<GroupId, Listed>,
+  performance: Performance,
+  piece: Piece,
+) -> List<Tone> {
+  var due = List<Tone>()
+  for group, voice in listed {
+    if voice.age < 1800 or performance.groups.of_fish.has(group) {
+      due.push(Tone { ..voice.tone, note: performance.chord(piece).note_for(voice.tone.seat) })
+    }
+  }
+
+  due.sorted_by(tone => tone.group)
+}
+
+// The synth may hear of a step several times, as in a pause, or not at all, as on a busy page.
+test "every voice sounds until its group has ended and it's a beat old, and no longer" {
+  set_time_limit(3m)
+  seed = each(0..4)
+  var piece = Scene.all[seed].piece(), chance = random.new(seed)
+  var performance = Performance(), synth = Synth(rate)
+  var listed = Map<GroupId, Listed>(), cues_with_a_wait = 0
+  for _ in 0..90 * 30 {
+    if chance.below(40) == 0 { piece.tempo = 40 + chance.below(61) }
+    if chance.below(40) == 0 {
+      piece.progression = Scene.all[chance.below(5)].piece().progression
+    }
+
+    performance.step(piece)
+    for _, edit voice in listed { voice.age += piece.tempo }
+    for tone in performance.tones(piece) {
+      listed.get_or_insert(tone.group, Listed { tone }).tone = tone
+    }
+
+    for _ in 0..chance.below(3) {
+      synth.follow(Cue.of(performance, piece, 100))
+      aims = synth.parts.filter(part => not part.singer.is_leaving).map(part => part.singer.aim)
+      expect aims.sorted_by(tone => tone.group) == due_to_sound(listed, performance, piece)
+      if aims.size > performance.choir.voices.size { cues_with_a_wait += 1 }
+    }
+  }
+
+  expect cues_with_a_wait > 0
 }

@@ -6,9 +6,7 @@ It's written in Stet, whose pages are experimental, and it has only been tried i
 
 ## Open questions
 
-- **Should a voice have to last a beat, as a split does?** Groups that meet are one at once, so about a quarter of First Light's voices end within a beat of being born. The root can also change hands and back within one. Holding either for a beat would be steadier, but the sound would lag the fish, and the largest group wouldn't always have the root.
 - **May groups share a note?** With over seven they may, since a triad has just seven notes in the voices' range. No scene makes that many in ten minutes, but five divers can make twelve. The alternatives are a wider range, or a limit on voices.
-- **Is the echo loud enough?** It's kept faint, since with a louder one, a group on one note can be louder than twice the fish on another.
 - **Should the playhead follow its chord?** It keeps its place in the row, so moving the chord that's playing, or removing an earlier one, changes the chord at once.
 - **What else should be kept?** The score and Undo last only as long as the tab, and a scene or a link begins a new score. Earlier pieces are kept for good, with no way to name or delete one.
 
@@ -34,10 +32,12 @@ The brief leaves open just what a split is, so these are the page's answers.
 - A **group** is what sings. Clusters that meet are one group at once. One that breaks away counts toward the group it left until none of its fish has met any other for a full beat. One fish is enough for a group.
 - A group's **main body** is the cluster that has most of its fish. Fish that have broken away join any main body that they meet, even a smaller one, and it keeps its voice.
 - The largest group has the root, and keeps it in a tie. Any other voice keeps its place in the chord unless it takes the root. With over seven groups, some may have to share a note, and one that's past the seventh place moves into the first of the seven that comes free.
+- **A voice is heard for at least a beat.** If its group ends sooner, it's **held** until it's a beat old, with its bell ringing on, at its last loudness and side. It sings its last place in whatever chord is current, even if a newer voice takes that place, and then slides to the group that its fish have joined. The beat is the sea's, so it follows the tempo and stops for Pause, and a new performance ends the wait. This is only in the sound: a held voice isn't in the list or the braid.
+- The echo is faint, since with a louder one, a group on one note could be louder than twice the fish on another.
 
 ### Proved
 
-These hold at every step of every piece, wherever the fish have swum. They're claimed of what the page calls: `Performance`, its `step` and its `tones`, in site/src/performance.stet. No other method may change who sings what.
+These hold at every step of every piece, wherever the fish have swum. They're claimed of what the page calls: `Performance`, its `step`, its `tones` and what it has `held`, in site/src/performance.stet. No other method may change who sings what.
 
 - **Every fish counts toward exactly one group.** Each group has one voice, whose size is the number of its fish, and the sizes add up to 144. The school begins as one group.
 - **The clusters are the chains of close neighbors,** found afresh at each step. Fish in one cluster are always in one group.
@@ -46,10 +46,11 @@ These hold at every step of every piece, wherever the fish have swum. They're cl
 - **A group only ends when its main body meets another's,** and a fish only changes to a group that's already there by meeting it.
 - **Every voice is given a note of the current chord,** whether it's new or old. The largest group is given the root, and no other is. Up to seven voices never share a note.
 - **The root stays where it is in a tie.** Any other voice keeps its place in the chord, unless it takes the root or moves into the first seven places.
+- **A voice whose group has ended is held until it's a beat old,** and no longer. It keeps its last size, side and place, and is given the current chord's note for that place.
 
 These are claimed in site/src/audio.
 
-- **The synth is told just those voices,** with their notes and sizes, and the playhead's beat. Each gets a singer that aims at its note, and a new singer starts right on it.
+- **The synth is told just those voices,** held ones included, with their notes and sizes, and the playhead's beat. Each gets a singer that aims at its note, and a new singer starts right on it.
 - Working out the voices' notes, passing them to the singers and making the samples never panic.
 
 This is claimed in site/src/shelf.stet.
@@ -73,7 +74,7 @@ A piece from a link or from the browser's storage is refused unless it keeps its
 
 ### Only tested
 
-- How the fish swim, and that an empty sea brings them back to unison. Which group carries on at a reunion, and which free place a voice takes. That fish who lose their voice aren't given a new one within the beat.
+- How the fish swim, and that an empty sea brings them back to unison. Which group carries on at a reunion, and which free place a voice takes. Which group a voice slides to. That fish who lose their voice aren't given a new one within the beat.
 - That a diver's path is closed and stays in the sea.
 - The synth's samples, which are measured for pitch, loudness, stereo place, brightness, bells, slides and clicks. A voice is born on its note, but it passes through others as it slides to a new chord, a new place in the chord or a reunion.
 - What reaches the speakers from the built page. test/harmony.mjs hears the notes of up to three voices, their sides and loudness, the beat and the volume. test/listen.mjs hears that Pause, Mute, no volume and a hidden tab are silent. test/echo.mjs measures that the echo moves no note to one side, and keeps their levels within 3 decibels of each other. Nobody has judged the sound by ear.

@@ -4,6 +4,7 @@ import ./groups/partition { FishId, school_size }
 import ./music/choir { Choir, Voice, keeps_root, keeps_seats }
 import ./music/chord { Chord }
 import ./music/progression { Playhead }
+import ./music/sustain { Life, Sustain }
 import ./music/time { beat }
 import ./music/tone { Tone, tones_of }
 import ./piece { Diver, Piece, most_divers }
@@ -18,6 +19,7 @@ pub type Performance {
   pub readonly school: School,
   pub readonly groups: Groups,
   pub readonly choir: Choir,
+  pub readonly sustain: Sustain,
   pub readonly playhead: Playhead,
   pub readonly braid: Braid,
   // How far each diver has swum, by its number.
@@ -38,6 +40,7 @@ pub type Performance {
     identical(@school, old @school)
       and identical(@groups, old @groups)
       and identical(@choir, old @choir)
+      and identical(@sustain, old @sustain)
       and identical(@playhead, old @playhead)
   }
 
@@ -52,6 +55,7 @@ pub fn Performance.new() -> Performance {
     school: School(seed),
     groups,
     choir,
+    sustain: Sustain(),
     playhead: Playhead {},
     braid: Braid(),
     laps: [0.0; most_divers],
@@ -83,12 +87,16 @@ pub fn Performance.step(edit self, piece: Piece) {
   // The root stays where it is in a tie, and the other voices keep their places in the chord.
   claim keeps_root(old @choir, @choir) and keeps_seats(old @choir, @choir)
 
+  // A voice whose group has ended is held, just as it last was, until it's a beat old.
+  claim @sustain.is_next_after(old @sustain, @tones(piece), @groups.of_fish, @groups.history.now)
+
   if @playhead.advance(piece.progression, piece.tempo) { @braid.start_line() }
   @move_divers(piece)
   @school.swim(piece.divers.map(diver => @position_of(diver)))
   @groups.update(@school.clusters, piece.tempo)
   @choir.follow(@groups.of_fish)
   @weave(piece)
+  @sustain.follow(@tones(piece), @groups.of_fish, @groups.history.now)
 }
 
 fn Performance.weave(edit self, piece: Piece) {
@@ -164,6 +172,26 @@ pub fn Performance.tones(self, piece: Piece) -> List<Tone> {
   claim if result.size <= 7 { result.all_distinct(tone => tone.note) }
 
   tones_of(@choir, @chord(piece), group => @center_of_group(group))
+}
+
+// The voices that are still heard though their groups have ended. Nothing else shows them.
+pub fn Performance.held(self, piece: Piece) -> List<Life> {
+  claim never panics
+  spec playing = piece.progression.entry_at(@playhead).chord
+
+  claim result.all_distinct(life => life.tone.group)
+  claim every life in result {
+    playing.has(life.tone.note) and not @groups.of_fish.has(life.tone.group)
+  }
+
+  // Each keeps its last size, side and seat, and sings the current chord's note for that seat.
+  claim every was in @sustain.lives {
+    @groups.of_fish.has(was.tone.group) or any life in result {
+      identical(life.tone, Tone { ..was.tone, note: playing.note_for(was.tone.seat) })
+    }
+  }
+
+  @sustain.held(@groups.of_fish, @chord(piece))
 }
 
 fn Performance.center_of_group(self, group: GroupId) -> Vector {

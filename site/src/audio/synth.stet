@@ -1,6 +1,7 @@
 // Turns the choir's tones into samples. The page runs this on the browser's audio thread.
 import ../groups/groups { GroupId, GroupOfFish }
 import ../groups/partition { FishId }
+import ../music/sustain { Life }
 import ../music/tone { Tone }
 import ../performance { Performance }
 import ../piece { Piece }
@@ -16,26 +17,31 @@ const beat_ring = 0.28
 
 // All that the synth is told, many times a second. `beat` changes at each beat, and `volume` is
 // from 0 to 1. The fields are private, so the page can only pass on what the performance is
-// singing.
-pub type Cue { tones: List<Tone>, of_fish: GroupOfFish, beat: Size, volume: F64 }
+// singing. `held` has the voices whose groups ended before they were a beat old.
+pub type Cue { tones: List<Tone>, held: List<Life>, of_fish: GroupOfFish, beat: Size, volume: F64 }
   claim every fish: FishId {
     any tone in @tones { tone.group == @of_fish[fish] }
   }
   claim every tone in @tones { @of_fish.has(tone.group) }
-  claim @tones.all_distinct(tone => tone.group)
+  claim every life in @held { not @of_fish.has(life.tone.group) }
+  claim @tones.all_distinct(tone => tone.group) and @held.all_distinct(life => life.tone.group)
 
 pub fn Cue.of(performance: Performance, piece: Piece, volume_percent: Int) -> Cue {
   claim identical(result.tones, performance.tones(piece))
+  claim identical(result.held, performance.held(piece))
   claim result.of_fish == performance.groups.of_fish
   claim result.beat == performance.playhead.beat_in_chord(piece.progression)
 
   Cue {
     tones: performance.tones(piece),
+    held: performance.held(piece),
     of_fish: performance.groups.of_fish,
     beat: performance.playhead.beat_in_chord(piece.progression),
     volume: (F64(volume_percent) / 100.0).powi(2),
   }
 }
+
+fn Cue.sounding(self) -> List<Tone> { @tones + @held.map(life => life.tone) }
 
 // `fish` is one of the group's own. Once the group has gone, that shows which one it has joined.
 data Part { group: GroupId, fish: FishId, singer: Singer }
@@ -56,19 +62,20 @@ pub fn Synth.follow(edit self, cue: Cue) {
   claim never panics
 
   // Every tone has a singer, and no singer aims at anything else, even one that's fading away.
-  claim every tone in cue.tones {
+  claim every tone in cue.sounding() {
     any part in @parts { part.sings(tone) and identical(part.singer.aim, tone) }
   }
 
   claim every part in @parts {
-    any tone in cue.tones { identical(part.singer.aim, tone) }
+    any tone in cue.sounding() { identical(part.singer.aim, tone) }
   }
 
   @wanted_volume = cue.volume
   for edit part in @parts { part.follow(cue) }
-  for i, tone in cue.tones {
+  sounding = cue.sounding()
+  for i, tone in sounding {
     invariant every part in @parts { part.is_following(cue) }
-    invariant every done in cue.tones[..i] {
+    invariant every done in sounding[..i] {
       any part in @parts { part.sings(done) }
     }
 
@@ -85,7 +92,7 @@ pub fn Synth.follow(edit self, cue: Cue) {
 fn Part.sings(self, tone: Tone) -> Bool { @group == tone.group and not @singer.is_leaving }
 
 spec fn Part.is_following(self, cue: Cue) -> Bool {
-  any tone in cue.tones {
+  any tone in cue.sounding() {
     identical(@singer.aim, tone) and (@singer.is_leaving or tone.group == @group)
   }
 }
@@ -93,7 +100,7 @@ spec fn Part.is_following(self, cue: Cue) -> Bool {
 fn Part.follow(edit self, cue: Cue) {
   claim @is_following(cue)
 
-  if cue.tones.first_where(tone => @sings(tone)) is some(tone) {
+  if cue.sounding().first_where(tone => @sings(tone)) is some(tone) {
     @fish = cue.fish_in(tone.group)
     return @singer.follow(tone)
   }
@@ -103,6 +110,7 @@ fn Part.follow(edit self, cue: Cue) {
 }
 
 fn Cue.fish_in(self, group: GroupId) -> FishId {
+  if @held.first_where(life => life.tone.group == group) is some(life) { return life.fish }
   @of_fish.find(group) else panic("no voice is without fish")
 }
 

@@ -1,6 +1,8 @@
 // These listen to the samples themselves.
 import math { tau }
 import random
+import ../music/choir { Choir }
+import ../music/chord { Chord }
 import ../scenes { Scene }
 import ../sea/vector { Vector }
 
@@ -21,7 +23,7 @@ fn cue(voices: [(Size, Int, F64)], beat: Size = 0, volume: F64 = 1.0, depth: F64
     tones.push(Tone { group: seat, size, seat, note, center: Vector { x, y: depth } })
   }
 
-  Cue { tones, of_fish, beat, volume }
+  Cue { tones, held: [], of_fish, beat, volume }
 }
 
 data Recording { left: List<F64> = [], right: List<F64> = [] }
@@ -289,4 +291,56 @@ test "every voice sounds until its group has ended and it's a beat old, and no l
   }
 
   expect cues_with_a_wait > 0
+}
+
+// The note that each singer aims at, and whether it's sliding away.
+fn singers(synth: Synth) -> List<(Int, Bool)> {
+  synth.parts.map(part => (part.singer.aim.note, part.singer.is_leaving))
+}
+
+test "a new performance ends the wait" {
+  set_time_limit(2m)
+  piece = Scene.slow_tide.piece()
+  var (performance, synth) = slow_tide_before_its_blip()
+  _ = perform(edit performance, edit synth, piece, 5)
+  expect singers(synth) == [(53, false), (57, false)]
+  synth.follow(Cue.of(Performance(), piece, 100))
+  expect singers(synth) == [(53, true), (53, true), (53, false)]
+}
+
+// At 60 beats a minute, C becomes Am at step 15. From step 0 until `end`, 44 fish are a group, and
+// from step `next`, so are 10 others. This gives the singers after each step.
+fn singers_through_a_split(end: Int, next: Int = 99) -> List<List<(Int, Bool)>> {
+  var choir = Choir(), lives = sustain.Sustain(), synth = Synth(rate)
+  List.filled_by(61, step => {
+    var of_fish: GroupOfFish = [0; 144]
+    if step < end { of_fish[100..].fill(1) }
+    if step >= next { of_fish[..10].fill(2) }
+    playing = if step < 15 {
+      Chord { root: 0, quality: :major }
+    } else {
+      Chord { root: 9, quality: :minor }
+    }
+
+    choir.follow(of_fish)
+    tones = tone.tones_of(choir, playing, _ => Vector {})
+    lives.follow(tones, of_fish, 60 * step)
+    synth.follow(Cue { tones, held: lives.held(of_fish, playing), of_fish, beat: 0, volume: 1.0 })
+    singers(synth)
+  })
+}
+
+test "a held voice follows a change of chord, and slides away a beat after its birth" {
+  expect singers_through_a_split(3).map(all => all[1])
+    == List.filled(15, (64, false)) + List.filled(15, (60, false)) + List.filled(31, (45, true))
+}
+
+test "a voice whose group ends after two beats slides at once" {
+  expect singers_through_a_split(60)[59..].map(all => all[1]) == [(60, false), (45, true)]
+}
+
+test "a held voice keeps its place when a newer one takes it, and then follows its own fish" {
+  sung = singers_through_a_split(3, next: 10)
+  expect sung[29] == [(45, false), (60, false), (60, false)]
+  expect sung[30] == [(45, false), (45, true), (60, false)]
 }

@@ -344,3 +344,16 @@ test "a held voice keeps its place when a newer one takes it, and then follows i
   expect sung[29] == [(45, false), (60, false), (60, false)]
   expect sung[30] == [(45, false), (45, true), (60, false)]
 }
+
+fn decibels(ratio: F64) -> F64 { 20.0 * ratio.log10() }
+
+// The strength of the bell that a voice of this size rings as it's born on E4.
+fn birth_bell(size: Size) -> F64 {
+  var synth = Synth(rate)
+  synth.follow(cue([(144 - size, 48, 100.0), (size, 64, 1100.0)]))
+  strength(listen(edit synth, 0.06).right, 2.0 * e4)
+}
+
+test "the bell of 1 fish is 18 decibels quieter than that of 64" {
+  expect decibels(birth_bell(64) / birth_bell(1)).is_near(18.0, 1.0)
+}

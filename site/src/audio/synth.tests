@@ -357,3 +357,22 @@ fn birth_bell(size: Size) -> F64 {
 test "the bell of 1 fish is 18 decibels quieter than that of 64" {
   expect decibels(birth_bell(64) / birth_bell(1)).is_near(18.0, 1.0)
 }
+
+// The power of a voice as it's born, as it rings on a beat, and as that dies away.
+fn powers_through_a_life(size: Size) -> List<F64> {
+  var synth = Synth(rate)
+  [0, 0, 1, 1, 2, 2].map(beat => {
+    synth.follow(cue([(144 - size, 48, 100.0), (size, 64, 1100.0)], beat: beat))
+    power(listen(edit synth, 0.1).right)
+  })
+}
+
+test "all the sound that a group makes has a power in proportion to its size" {
+  set_time_limit(2m)
+  of_one = powers_through_a_life(1)
+  for size in 2..=72 {
+    for i, heard in powers_through_a_life(size) {
+      expect (heard / of_one[i] / F64(size)).is_near(1.0, 0.05)
+    }
+  }
+}

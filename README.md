@@ -33,6 +33,7 @@ The brief leaves open just what a split is, so these are the page's answers.
 - A group's **main body** is the cluster that has most of its fish. Fish that have broken away join any main body that they meet, even a smaller one, and it keeps its voice.
 - The largest group has the root, and keeps it in a tie. Any other voice keeps its place in the chord unless it takes the root. With over seven groups, some may have to share a note, and one that's past the seventh place moves into the first of the seven that comes free.
 - **A voice is heard for at least a beat.** If its group ends sooner, it's **held** until it's a beat old, with its bell ringing on, at its last loudness and side. It sings its last place in whatever chord is current, even if a newer voice takes that place, and then slides to the group that its fish have joined. The beat is the sea's, so it follows the tempo and stops for Pause, and a new performance ends the wait. This is only in the sound: a held voice isn't in the list or the braid.
+- A group's size sets its bell's loudness as it does its note's, so 1 fish is 18 decibels quieter than 64.
 - The echo is faint, since with a louder one, a group on one note could be louder than twice the fish on another.
 
 ### Proved

@@ -67,7 +67,10 @@ pub fn Singer.merge_into(edit self, tone: Tone) {
   @is_leaving = true
 }
 
-pub fn Singer.ring(edit self, strength: F64) { @bell_strength = max(@bell_strength, strength) }
+// `strength` is for the whole school. A smaller group's bell is quieter, as its note is.
+pub fn Singer.ring(edit self, strength: F64) {
+  @bell_strength = max(@bell_strength, strength * @aim.loudness())
+}
 
 pub fn Singer.is_finished(self) -> Bool { @is_leaving and @level + @bell_level < 0.0005 }
 

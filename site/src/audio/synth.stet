@@ -118,7 +118,7 @@ fn Cue.fish_in(self, group: GroupId) -> FishId {
 fn Synth.ring_in_turn(edit self, cue: Cue) {
   tone = cue.tones[cue.beat % cue.tones.size]
   for edit part in @parts {
-    if part.sings(tone) { part.singer.ring(beat_ring * tone.loudness()) }
+    if part.sings(tone) { part.singer.ring(beat_ring) }
   }
 }
 

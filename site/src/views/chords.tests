@@ -64,3 +64,45 @@ test "a chord can be moved along the progression" {
   expect chord_names(tab) == ["Bm7", "Gmaj7", "Dadd9", "Asus4"]
   expect tab.texts(css(".voices b")) == ["B2"]
 }
+
+fn remove_chord(tab: BrowserTab, name: Str) {
+  open_chord(tab, name)
+  tab.click("Remove chord")
+}
+
+fn move_chord(tab: BrowserTab, name: Str, places: Int) {
+  tab.press_in("Move {name}", "space")
+  for _ in 0..places.abs() {
+    tab.press(if places < 0 { "left" } else { "right" })
+  }
+
+  tab.press("space")
+}
+
+fn is_on(tab: BrowserTab, name: Str, beat: Int) -> Bool {
+  playing(tab) == [name] and tab.count(css(".struck")) == beat
+}
+
+test "a chord plays on when an earlier one is removed, and when that's undone" {
+  tab = open_page()
+  wait(9s)
+  expect is_on(tab, "Bm7", 2)
+  remove_chord(tab, "Dadd9")
+  expect is_on(tab, "Bm7", 2)
+  tab.click("Undo")
+  expect is_on(tab, "Bm7", 2) and chord_names(tab).size == 4
+}
+
+test "a chord that's moved while it's paused finishes its beats, and leads to the one now after it" {
+  set_time_limit(2m)
+  tab = open_page()
+  wait(9s)
+  tab.click("Pause")
+  move_chord(tab, "Bm7", each(2, -1))
+  expect tab.texts(css(".voices b")) == ["B2", "D4", "A3"]
+  tab.click("Play")
+  wait(5400ms)
+  expect is_on(tab, "Bm7", 8)
+  wait(1s)
+  expect is_on(tab, "Dadd9", 1)
+}

@@ -1,3 +1,4 @@
+import random
 import ./scenes { Scene, ready_made_route }
 import ./sea/route
 
@@ -165,4 +166,80 @@ test "the braid has each fish's own seat, through splits and reunions" {
   }
 
   expect most_seats >= 3
+}
+
+// Adds, moves or removes a chord, or undoes the last such change, but keeps the one that's playing.
+fn rearrange(
+  edit piece: Piece,
+  edit previous: Piece,
+  playing: progression.Entry,
+  edit chance: random.Rng,
+) {
+  var next = copy piece
+  entries = piece.progression.entries
+  picked = entries[chance.below(entries.size)].id
+  match chance.below(4) {
+    0 => next.progression.add_chord()
+    1 => next.progression.move(picked, chance.below(entries.size))
+    2 => next.progression.remove(picked)
+    else => next = previous
+  }
+
+  if next.progression.entries.has(playing) { previous = replace(edit piece, next) }
+}
+
+fn without_repeats(chords: [Chord]) -> List<Chord> {
+  var changes = List<Chord>()
+  for sung in chords {
+    if changes.last() != sung { changes.push(sung) }
+  }
+
+  changes
+}
+
+// A chord lasts 72 steps here, and a stitch is due every step or two.
+test "however the chords are rearranged, each is sung in full, and is woven as it's sung" {
+  set_time_limit(3m)
+  var piece = Scene.still_water.piece(), chance = random.new(each(0..8))
+  piece.tempo = 100
+  piece.progression.chord_beats = 4
+  var performance = Performance(), previous = copy piece, playing = piece.progression.entries[0]
+  var sung = List<Chord>(), lines = Map<Int, braid.Line>(), steps_unwoven = 0
+  for step in 1..=1000 {
+    while chance.below(12) == 0 {
+      rearrange(edit piece, edit previous, playing, edit chance)
+      performance.rest_absent_divers(piece)
+      expect performance.chord(piece) == playing.chord
+    }
+
+    performance.step(piece)
+    entries = piece.progression.entries
+    at = entries.find(playing) else panic("it's never removed")
+    if step % 72 == 0 { playing = entries[(at + 1) % entries.size] }
+    expect performance.chord(piece) == playing.chord
+    expect performance.playhead.beat_in_chord(piece.progression) == step % 72 / 18
+    sung.push(playing.chord)
+
+    last = performance.braid.current.stitches.last() else panic("every line has a stitch")
+    steps_unwoven = if last.position == performance.playhead.position() {
+      0
+    } else {
+      steps_unwoven + 1
+    }
+
+    expect steps_unwoven < 3
+    if performance.braid.finished.last() is some(line) and not lines.has(line.number) {
+      lines[line.number] = line
+    }
+  }
+
+  score = lines.values() + [performance.braid.current]
+  named = score.flat_map(line => line.chord_changes().map(stitch => stitch.chord))
+  expect without_repeats(named) == without_repeats(sung)
+  for line in score {
+    for i in 1..line.stitches.size {
+      expect 0.0 < line.stitches[i].position - line.stitches[i - 1].position < 0.05
+      expect line.stitches[i].position < F64(line.chord_count)
+    }
+  }
 }

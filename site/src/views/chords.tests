@@ -106,3 +106,35 @@ test "a chord that's moved while it's paused finishes its beats, and leads to th
   wait(1s)
   expect is_on(tab, "Dadd9", 1)
 }
+
+type Way = by_hand | by_undo_and_redo | in_another_tab
+
+test "a paused chord keeps its beat through every kind of rearrangement, however it arrives" {
+  set_time_limit(3m)
+  way = each(Way.all)
+  tab = open_page()
+  wait(9s)
+  tab.click("Pause")
+  editor = if way == :in_another_tab { open_page() } else { tab }
+  for step in 0..6 {
+    match step {
+      0 => move_chord(editor, "Asus4", -3)
+      1 => remove_chord(editor, "Dadd9")
+      2 => editor.click("Add chord")
+      3 => move_chord(editor, "Bm7", 2)
+      4 => remove_chord(editor, "Gmaj7")
+      else => move_chord(editor, "Bm7", -2)
+    }
+
+    if way == :by_undo_and_redo {
+      tab.click("Undo")
+      expect is_on(tab, "Bm7", 2)
+      tab.click("Redo")
+    }
+
+    wait(200ms)
+    expect is_on(tab, "Bm7", 2)
+  }
+
+  expect chord_names(tab) == ["Bm7", "Asus4", "Cmaj7"]
+}

@@ -7,7 +7,6 @@ It's written in Stet, whose pages are experimental, and it has only been tried i
 ## Open questions
 
 - **May groups share a note?** With over seven they may, since a triad has just seven notes in the voices' range. No scene makes that many in ten minutes, but five divers can make twelve. The alternatives are a wider range, or a limit on voices.
-- **Should the playhead follow its chord?** It keeps its place in the row, so moving the chord that's playing, or removing an earlier one, changes the chord at once.
 - **What else should be kept?** The score and Undo last only as long as the tab, and a scene or a link begins a new score. Earlier pieces are kept for good, with no way to name or delete one.
 
 ## Using it
@@ -15,7 +14,7 @@ It's written in Stet, whose pages are experimental, and it has only been tried i
 - Press **Listen**. Headphones are best, since each group is heard from its own side.
 - **Draw a loop** in the sea, and a diver swims it. There can be five. Drag a numbered buoy to move a route, or focus it and use the arrow keys. To draw with the keys, press Tab until a pen appears in the sea.
 - **Pick a chord** above the score to rewrite it, or drag its handle to move it. There can be eight.
-- **Scenes** has pieces to start from. The link button copies a link to yours, and **Save score** downloads a picture of the last eight times through the chords.
+- **Scenes** has pieces to start from. The link button copies a link to yours, and **Save score** downloads a picture of the score's last eight lines.
 
 Your piece is kept in the browser, and changes can be undone. Opening someone's link doesn't replace your piece until you change theirs. A piece that a link or a scene has replaced is listed under **Scenes**, from where you can open it again. Press `?` for the keys.
 
@@ -35,6 +34,9 @@ The brief leaves open just what a split is, so these are the page's answers.
 - **A voice is heard for at least a beat.** If its group ends sooner, it's **held** until it's a beat old, with its bell ringing on, at its last loudness and side. It sings its last place in whatever chord is current, even if a newer voice takes that place, and then slides to the group that its fish have joined. The beat is the sea's, so it follows the tempo and stops for Pause, and a new performance ends the wait. This is only in the sound: a held voice isn't in the list or the braid.
 - A group's size sets its bell's loudness as it does its note's, so 1 fish is 18 decibels quieter than 64.
 - The echo is faint, since with a louder one, a group on one note could be louder than twice the fish on another.
+- **The chord that's playing plays on** from the same beat when it's moved, or when another is moved, added or removed. That includes by Undo, by Redo, from another tab and while paused. After it comes whichever chord now follows it.
+- If the playing chord is itself removed, the next takes over from the same beat. If it was the last, the chords begin again.
+- The score has a line for each time through the chords. If the playing chord's place in the row changes, the braid carries on under it on a new line, so a saved score has the chords in the order that they were sung.
 
 ### Proved
 
@@ -48,6 +50,7 @@ These hold at every step of every piece, wherever the fish have swum. They're cl
 - **Every voice is given a note of the current chord,** whether it's new or old. The largest group is given the root, and no other is. Up to seven voices never share a note.
 - **The root stays where it is in a tie.** Any other voice keeps its place in the chord, unless it takes the root or moves into the first seven places.
 - **A voice whose group has ended is held until it's a beat old,** and no longer. It keeps its last size, side and place, and is given the current chord's note for that place.
+- **Rearranging the chords never cuts off the one that's playing.** If it's still in the piece that the performance is next given, it keeps its beat, plays to its end and leads to the chord that's now after it.
 
 These are claimed in site/src/audio.
 
@@ -65,7 +68,7 @@ They take these from the code, and tests hold each to an answer that was worked 
 - How close two fish have to be to count as neighbors.
 - How many steps make a beat, and that the page takes 30 steps a second.
 - Where a group is, and the loudness and stereo place that its size and position give it.
-- Which chord and which beat are current, and that the chords have their textbook notes and names.
+- How long a chord lasts and which of its beats is current, and that the chords have their textbook notes and names.
 
 They don't cover the page's own state, which calls the step and keeps the synth told, or the samples that a singer makes. A step that panicked would stop the sea, and that none does is only tested, on generated pieces.
 

@@ -3,7 +3,7 @@ import ./groups/groups { GroupId, Groups }
 import ./groups/partition { FishId, school_size }
 import ./music/choir { Choir, Voice, keeps_root, keeps_seats }
 import ./music/chord { Chord }
-import ./music/progression { Playhead }
+import ./music/progression { Playhead, Progression, whole_chord }
 import ./music/sustain { Life, Sustain }
 import ./music/time { beat }
 import ./music/tone { Tone, tones_of }
@@ -22,6 +22,8 @@ pub type Performance {
   pub readonly sustain: Sustain,
   pub readonly playhead: Playhead,
   pub readonly braid: Braid,
+  // The chords as the playhead last found them.
+  progression: Progression,
   // How far each diver has swum, by its number.
   laps: [F64; most_divers],
 }
@@ -41,10 +43,13 @@ pub type Performance {
       and identical(@groups, old @groups)
       and identical(@choir, old @choir)
       and identical(@sustain, old @sustain)
-      and identical(@playhead, old @playhead)
+      and @playhead.into_chord == old @playhead.into_chord
+  }
+  claim every method except [step, follow] {
+    identical(@playhead, old @playhead) and identical(@progression, old @progression)
   }
 
-pub fn Performance.new() -> Performance {
+pub fn Performance.new(piece: Piece) -> Performance {
   // The school begins in unison.
   claim result.choir.voices.size == 1
 
@@ -58,6 +63,7 @@ pub fn Performance.new() -> Performance {
     sustain: Sustain(),
     playhead: Playhead {},
     braid: Braid(),
+    progression: piece.progression,
     laps: [0.0; most_divers],
   }
 }
@@ -90,13 +96,43 @@ pub fn Performance.step(edit self, piece: Piece) {
   // A voice whose group has ended is held, just as it last was, until it's a beat old.
   claim @sustain.is_next_after(old @sustain, @tones(piece), @groups.of_fish, @groups.history.now)
 
-  if @playhead.advance(piece.progression, piece.tempo) { @braid.start_line() }
+  // Wherever the playing chord has been put, it lasts its beats, and leads to the one now after it.
+  claim @progression == piece.progression
+  spec entries = piece.progression.entries
+  spec reached = old @playhead.into_chord + piece.tempo * (16 / piece.progression.chord_beats)
+  claim every at, entry in entries {
+    if (old @progression.entries).get(old @playhead.index) == entry {
+      @playhead.into_chord == reached % whole_chord
+        and @playhead.index == if reached < whole_chord { at } else { (at + 1) % entries.size }
+    }
+  }
+
+  @follow(piece)
+  is_over = @playhead.advance(piece.progression, piece.tempo)
+  if is_over or not @braid.leads_to(@playhead.position()) { @braid.start_line() }
   @move_divers(piece)
   @school.swim(piece.divers.map(diver => @position_of(diver)))
   @groups.update(@school.clusters, piece.tempo)
   @choir.follow(@groups.of_fish)
   @weave(piece)
   @sustain.follow(@tones(piece), @groups.of_fish, @groups.history.now)
+}
+
+// Takes in any change to the piece, with no time passing.
+pub fn Performance.follow(edit self, piece: Piece) {
+  // The chord that's playing plays on if it's still there. If not, the playhead stays where it is.
+  spec playing = (old @progression).entry_at(old @playhead)
+  claim if piece.progression.entries.has(playing) {
+    piece.progression.entry_at(@playhead) == playing
+  } else {
+    @playhead == old @playhead
+  }
+
+  claim @progression == piece.progression
+
+  @playhead.follow(@progression, piece.progression)
+  @progression = piece.progression
+  @rest_absent_divers(piece)
 }
 
 fn Performance.weave(edit self, piece: Piece) {
@@ -107,12 +143,11 @@ fn Performance.weave(edit self, piece: Piece) {
 }
 
 fn Performance.move_divers(edit self, piece: Piece) {
-  @rest_absent_divers(piece)
   for diver in piece.divers { @laps[diver.number - 1] += laps_per_step(diver, piece) }
 }
 
 // A diver that's out of the water waits at the start, ready for its next route.
-pub fn Performance.rest_absent_divers(edit self, piece: Piece) {
+fn Performance.rest_absent_divers(edit self, piece: Piece) {
   for i, edit laps in @laps {
     if piece.diver(i + 1) is none { laps = 0.0 }
   }

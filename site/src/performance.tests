@@ -8,7 +8,7 @@ fn play(edit performance: Performance, piece: Piece, seconds: Int) {
 
 test "with no divers, the school sings the root of each chord in turn" {
   piece = Scene.still_water.piece()
-  var performance = Performance(), sung = List<(Int, Int)>()
+  var performance = Performance(piece), sung = List<(Int, Int)>()
   for _ in 0..5 {
     for tone in performance.tones(piece) { sung.push((tone.size, tone.note)) }
     play(edit performance, piece, 8)
@@ -19,7 +19,7 @@ test "with no divers, the school sings the root of each chord in turn" {
 
 test "divers split the school, and it's soon in unison again once they've gone" {
   piece = each(Scene.first_light, Scene.slow_tide, Scene.carousel, Scene.night_dive).piece()
-  var performance = Performance(), seconds = 0
+  var performance = Performance(piece), seconds = 0
   while performance.tones(piece).size < 2 {
     play(edit performance, piece, 1)
     seconds += 1
@@ -34,7 +34,7 @@ test "divers split the school, and it's soon in unison again once they've gone" 
 test "a new voice's fish have been well clear of all the others for a beat" {
   var piece = Scene.night_dive.piece()
   piece.tempo = 60
-  var performance = Performance(), recent = List<List<Vector>>(), births = 0
+  var performance = Performance(piece), recent = List<List<Vector>>(), births = 0
   for _ in 0..60 * 30 {
     before = performance.tones(piece).map(tone => tone.group)
     performance.step(piece)
@@ -67,7 +67,7 @@ test "fish that lose their voice in a crowded sea aren't given a new one within 
   set_time_limit(2m)
   var piece = Scene.first_light.piece()
   for number in 3..=5 { piece.add_diver(ready_made_route(number)) }
-  var performance = Performance(), silenced = List<(Int, List<FishId>)>()
+  var performance = Performance(piece), silenced = List<(Int, List<FishId>)>()
   for _ in 0..120 * 30 {
     before = copy performance.groups
     performance.step(piece)
@@ -88,7 +88,7 @@ test "fish that lose their voice in a crowded sea aren't given a new one within 
 
 test "a tone is placed at the middle of its own fish" {
   piece = Scene.night_dive.piece()
-  var performance = Performance()
+  var performance = Performance(piece)
   play(edit performance, piece, 20)
   expect performance.tones(piece).size > 1
   for tone in performance.tones(piece) {
@@ -106,7 +106,7 @@ test "a diver swims a lap in its beats, and can swim it backward" {
   piece.add_diver(route.Route.oval(Vector { x: 600.0, y: 330.0 }, 100.0, 100.0))
   diver = Diver { ..piece.divers[0], lap_beats: 8, is_reversed: each(false, true) }
   piece.replace_diver(diver)
-  var performance = Performance()
+  var performance = Performance(piece)
   start = performance.position_of(diver)
   play(edit performance, piece, 2)
   expect performance.position_of(diver).x
@@ -117,7 +117,7 @@ test "a diver swims a lap in its beats, and can swim it backward" {
 
 test "a split's ring has all but filled when it earns its voice" {
   piece = Scene.first_light.piece()
-  var performance = Performance(), rings = List<Split>()
+  var performance = Performance(piece), rings = List<Split>()
   while performance.tones(piece).size == 1 {
     rings = performance.splits()
     performance.step(piece)
@@ -135,8 +135,8 @@ test "any piece can be played, and swapped for any other during a split" (
   second: Piece,
 ) {
   set_time_limit(3m)
-  var performance = Performance()
   opening = Scene.first_light.piece()
+  var performance = Performance(opening)
   while performance.splits().is_empty() { performance.step(opening) }
   for piece in [first, second] {
     expect performance.tones(piece).size > 0
@@ -151,7 +151,7 @@ test "any piece can be played, and swapped for any other during a split" (
 
 test "the braid has each fish's own seat, through splits and reunions" {
   piece = Scene.night_dive.piece()
-  var performance = Performance(), most_seats = 0
+  var performance = Performance(piece), most_seats = 0
   for _ in 0..20 * 30 {
     performance.step(piece)
     stitch = performance.braid.current.stitches.last() else panic("every line has a stitch")
@@ -203,12 +203,14 @@ test "however the chords are rearranged, each is sung in full, and is woven as i
   var piece = Scene.still_water.piece(), chance = random.new(each(0..8))
   piece.tempo = 100
   piece.progression.chord_beats = 4
-  var performance = Performance(), previous = copy piece, playing = piece.progression.entries[0]
+  var performance = Performance(piece)
+  var previous = copy piece
+  var playing = piece.progression.entries[0]
   var sung = List<Chord>(), lines = Map<Int, braid.Line>(), steps_unwoven = 0
   for step in 1..=1000 {
     while chance.below(12) == 0 {
       rearrange(edit piece, edit previous, playing, edit chance)
-      performance.rest_absent_divers(piece)
+      performance.follow(piece)
       expect performance.chord(piece) == playing.chord
     }
 
@@ -242,4 +244,48 @@ test "however the chords are rearranged, each is sung in full, and is woven as i
       expect line.stitches[i].position < F64(line.chord_count)
     }
   }
+}
+
+// Plays First Light for so long, and removes a chord. This gives the root and the beat that it's
+// then on, and the next root with the step at which that comes.
+fn after_removing(id: progression.EntryId, seconds: Int) -> ((Int, Int), (Int, Int)) {
+  var piece = Scene.first_light.piece(), performance = Performance(piece), step = 30 * seconds
+  play(edit performance, piece, seconds)
+  piece.progression.remove(id)
+  performance.follow(piece)
+  now = (
+    Int(performance.chord(piece).root),
+    performance.playhead.beat_in_chord(piece.progression) + 1,
+  )
+  while performance.chord(piece).root == now.0 {
+    performance.step(piece)
+    step += 1
+  }
+
+  (now, (performance.chord(piece).root, step))
+}
+
+// The chords change at 14.55 and 29.09 seconds, which are in steps 437 and 873.
+test "with Dadd9 removed, Bm7 leads to Gmaj7 and Asus4 to Bm7, both on time" {
+  expect after_removing(0, 9) == ((11, 2), (7, 437))
+  expect after_removing(0, 24) == ((9, 3), (11, 873))
+}
+
+test "if the playing chord is removed, the next has the rest of its beats, or the first begins" {
+  expect after_removing(1, 9) == ((7, 2), (9, 437))
+  expect after_removing(3, 24) == ((2, 3), (11, 721 + 219))
+}
+
+test "edits that are made and undone between two steps leave the braid on its line" {
+  piece = Scene.first_light.piece()
+  var performance = Performance(piece), shorter = copy piece
+  shorter.progression.remove(0)
+  play(edit performance, piece, 9)
+  for _ in 0..10 {
+    performance.follow(shorter)
+    performance.follow(piece)
+  }
+
+  performance.step(piece)
+  expect performance.braid.lines().size == 1
 }

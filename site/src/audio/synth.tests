@@ -187,7 +187,7 @@ test "a voice for every fish doesn't overload the speaker" {
 
 test "a cue has the beat of the chord, and the square of the volume" {
   piece = Scene.still_water.piece()
-  var performance = Performance(), beats = List<Int>()
+  var performance = Performance(piece), beats = List<Int>()
   for _ in 0..10 {
     beats.push(Cue.of(performance, piece, 100).beat)
     for _ in 0..30 { performance.step(piece) }
@@ -219,7 +219,7 @@ fn perform(
 // At the next step, which is at 73.3 seconds, 33 fish earn A3 on the right. They have it for one.
 fn slow_tide_before_its_blip() -> (Performance, Synth) {
   piece = Scene.slow_tide.piece()
-  var performance = Performance(), synth = Synth(rate)
+  var performance = Performance(piece), synth = Synth(rate)
   for _ in 0..2188 { performance.step(piece) }
   _ = perform(edit performance, edit synth, piece, 10)
   (performance, synth)
@@ -268,7 +268,7 @@ test "every voice sounds until its group has ended and it's a beat old, and no l
   set_time_limit(3m)
   seed = each(0..4)
   var piece = Scene.all[seed].piece(), chance = random.new(seed)
-  var performance = Performance(), synth = Synth(rate)
+  var performance = Performance(piece), synth = Synth(rate)
   var listed = Map<GroupId, Listed>(), cues_with_a_wait = 0
   for _ in 0..90 * 30 {
     if chance.below(40) == 0 { piece.tempo = 40 + chance.below(61) }
@@ -304,7 +304,7 @@ test "a new performance ends the wait" {
   var (performance, synth) = slow_tide_before_its_blip()
   _ = perform(edit performance, edit synth, piece, 5)
   expect singers(synth) == [(53, false), (57, false)]
-  synth.follow(Cue.of(Performance(), piece, 100))
+  synth.follow(Cue.of(Performance(piece), piece, 100))
   expect singers(synth) == [(53, true), (53, true), (53, false)]
 }
 

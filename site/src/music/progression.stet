@@ -69,6 +69,13 @@ pub const whole_chord = 16 * beat
 
 pub data Playhead { index: Size = 0, into_chord: Int = 0 } where 0 <= into_chord < whole_chord
 
+// Stays with its chord as the progression is rearranged. If that chord has been removed or
+// rewritten, it keeps its place in the row. An id alone can't say which, since ids are used again.
+pub fn Playhead.follow(edit self, before: Progression, after: Progression) {
+  if after.entries == before.entries { return }
+  if after.entries.find(before.entry_at(self)) is some(index) { @index = index }
+}
+
 // Takes one step, and returns true if that began the progression again. It also does that if the
 // chord that was playing has been removed from the end.
 pub fn Playhead.advance(edit self, progression: Progression, tempo: Tempo) -> Bool {

@@ -48,7 +48,9 @@ pub spec fn Sustain.is_next_after(
   now: Int,
 ) -> Bool {
   has_every_tone = every tone in tones {
-    any life in @lives { identical(life.tone, tone) and of_fish[life.fish] == tone.group }
+    any life in @lives {
+      identical(life.tone, tone) and of_fish[life.fish] == tone.group
+    }
   }
 
   dates_from_birth = every life in @lives {

@@ -69,7 +69,12 @@ fn BraidPainter.catch_up(edit self, pen: CanvasRenderingContext2D, staff: Staff,
   first = if @line == line.number { max(@painted, 1) } else { 1 }
   for i in first..stitches.size {
     // This leaves the round ends of the stitch before, so that there's no seam.
-    left = if i == 1 { 0.0 } else { staff.x_of(stitches[i - 1].position) + 1.0 }
+    left = if i == 1 {
+      staff.x_of(stitches[0].position.floor())
+    } else {
+      staff.x_of(stitches[i - 1].position) + 1.0
+    }
+
     pen.clear_rect(left, 0, staff.x_of(stitches[i].position) + wiped_pixels - left, staff.height)
     paint_stitch(pen, staff, stitches[i - 1], stitches[i])
   }

@@ -19,7 +19,7 @@ const ply_swing = 0.055
 // height is from 0 at the bottom to 1 at the top.
 pub data Stitch { position: F64, chord: Chord, twist: F64, heights: List<F64>, seats: List<Seat> }
 
-// One time through the progression.
+// One time through the progression, or a part of one if the playing chord changed its place.
 pub data Line { number: Int, chord_count: Size = 1, stitches: List<Stitch> = [] }
 
 // The first stitch of each chord, as it was sung. The progression may have been rewritten since.
@@ -52,6 +52,13 @@ pub fn Braid.lines(self) -> List<Line> { @finished + [@current] }
 pub fn Braid.start_line(edit self) {
   @finished.push(replace(edit @current, Line { number: @current.number + 1 }))
   if @finished.size >= most_lines { _ = @finished.remove(0) }
+}
+
+// A line only runs forward, a little at a time. If the chords are rearranged, the playhead may jump
+// by a whole chord or more, and then it needs another.
+pub fn Braid.leads_to(self, position: F64) -> Bool {
+  last = @current.stitches.last() else return true
+  0.0 <= position - last.position < 0.5
 }
 
 // A line has about as many stitches however many chords it has, so the plait is always as tight.

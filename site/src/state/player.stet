@@ -8,7 +8,7 @@ const step_ms = 1000.0 / F64(steps_per_second)
 // A hidden tab gets no frames, so a long gap counts as a short one.
 const longest_frame_ms = 250.0
 
-pub var performance = Performance()
+pub var performance = Performance(studio.piece)
 
 // This counts the performances, so that a drawing can tell when it has to begin again.
 pub var take_number = 1
@@ -23,17 +23,17 @@ pub live entry_id = studio.piece.progression.entry_at(@performance.playhead).id
 pub live beat = @performance.playhead.beat_in_chord(studio.piece.progression)
 
 pub fn start_over() {
-  @performance = Performance()
+  @performance = Performance(studio.piece)
   @take_number += 1
 }
 
 pub fn toggle_playing() { @is_playing = not @is_playing }
 
-// A step does this too, but a diver can leave while the sea is paused.
-task rest_divers {
+// A step does this too, but the piece can change while the sea is paused.
+task follow_edits {
   restart on studio.piece
 
-  @performance.rest_absent_divers(studio.piece)
+  @performance.follow(studio.piece)
 }
 
 task keep_time {

@@ -79,3 +79,18 @@ test "the saved score is a picture with a line for each time through the chords"
   expect tab.downloads().map(file => file.body.be32(20)) == [610, 920]
   expect tab.downloads()[0].name == "a-chord-of-snappers.png"
 }
+
+test "a link and a scene each begin on their first chord, though they have the same ones" {
+  tab = open_page()
+  tab.click("Pause")
+  tab.press_in("Move Dadd9", "space")
+  for key in ["right", "right", "space"] { tab.press(key) }
+  address = copied_link(tab)
+  for _ in 0..2 {
+    pick_scene(tab, "First Light")
+    wait(200ms)
+    expect tab.is_visible("Unison on Dadd9")
+    tab.visit(address)
+    expect tab.is_visible("Unison on Bm7")
+  }
+}

@@ -62,7 +62,7 @@ test "a chord can be moved along the progression" {
   tab.press_in("Move Dadd9", "space")
   for key in ["right", "right", "space"] { tab.press(key) }
   expect chord_names(tab) == ["Bm7", "Gmaj7", "Dadd9", "Asus4"]
-  expect tab.texts(css(".voices b")) == ["B2"]
+  expect tab.texts(css(".voices b")) == ["D3"]
 }
 
 fn remove_chord(tab: BrowserTab, name: Str) {
@@ -137,4 +137,17 @@ test "a paused chord keeps its beat through every kind of rearrangement, however
   }
 
   expect chord_names(tab) == ["Bm7", "Asus4", "Cmaj7"]
+}
+
+test "a hidden tab keeps up with a playing chord that another tab rewrites and then moves" {
+  tab = open_page()
+  tab.hide()
+  other = open_page()
+  open_chord(other, "Dadd9")
+  other.click("Minor")
+  other.press("escape")
+  move_chord(other, "Dm", 2)
+  tab.show()
+  wait(1200ms)
+  expect is_on(tab, "Dm", 2)
 }

@@ -65,3 +65,16 @@ test "the playhead keeps time, and a new scene begins on a clean score" {
   wait(1s)
   expect color_near(tab, 0.1, d3).a == 0
 }
+
+test "the braid carries on under a chord that's moved to the front, or to the end" {
+  set_time_limit(2m)
+  (keys, start) = each((["left"].list(), 0.0), (["right", "right"].list(), 0.75))
+  tab = open_page()
+  wait(9s)
+  tab.press_in("Move Bm7", "space")
+  for key in keys + ["space"] { tab.press(key) }
+  wait(2s)
+  expect is_red(color_near(tab, start + 0.07, b2)) and is_red(color_near(tab, start + 0.11, b2))
+  expect color_near(tab, start + 0.04, b2).a == 0 and color_near(tab, start + 0.135, b2).a == 0
+  expect 40 < color_near(tab, 0.29, b2).a < 100
+}

@@ -27,7 +27,8 @@ function watchTheSheet() {
   const { fillText } = CanvasRenderingContext2D.prototype
   window.words = []
   CanvasRenderingContext2D.prototype.fillText = function (text, x, y) {
-    words.push({ text, ...this.getTransform().transformPoint({ x, y }).toJSON() })
+    const length = this.measureText(text).width
+    words.push({ text, length, ...this.getTransform().transformPoint({ x, y }).toJSON() })
     fillText.call(this, text, x, y)
   }
 }
@@ -74,12 +75,28 @@ function plaitsAt(rows, seconds) {
   })
 }
 
+async function saveScore(page) {
+  await page.press("Save score")
+  await until("the score is downloaded", () => page.run(() => "download" in window), true)
+  return page.run(readDownload)
+}
+
+// The chords' names, in reading order. Each has to be there to its end, with nothing over it.
+async function namesOn(page, rows) {
+  const names = (await page.run(() => words)).slice(1).sort((a, b) => a.y - b.y || a.x - b.x)
+  return names.map(({ text, length, x, y }, i) => {
+    const letters = rows.slice(y - 22, y).map(row => row.slice(x, x + 50)).join("")
+    assert.ok(letters.replace(/[^w]/g, "").length > 50, `${text} can't be read`)
+    const room = (names[i + 1]?.y === y ? names[i + 1].x : rows[0].length) - x
+    assert.ok(length < room, `${text} is cut short`)
+    return { text, x, line: [0, 1, 2, 3].find(line => Math.abs(y - topOf(line)) < 30) }
+  })
+}
+
 await withPage({ setUps: [holdTheSea, watchTheSheet] }, async page => {
   await until("the page is ready", () => page.texts(".voices b"), ["D3"])
   await page.swim(39)
-  await page.press("Save score")
-  await until("the score is downloaded", () => page.run(() => "download" in window), true)
-  const rows = await page.run(readDownload)
+  const rows = await saveScore(page)
 
   // These are what the list of voices shows at those times, from the root's seat up.
   for (const [seconds, notes] of [
@@ -107,15 +124,28 @@ await withPage({ setUps: [holdTheSea, watchTheSheet] }, async page => {
     assert.ok(band.every(row => row.slice(end + 3).trim() === ""), `line ${line + 1} runs on`)
   }
 
-  // Each name is over the start of its chord, and nothing has been painted over it.
-  const names = (await page.run(() => words)).slice(1).map(({ text, x, y }) => {
-    const letters = rows.slice(y - 22, y).map(row => row.slice(x, x + 50)).join("")
-    assert.ok(letters.replace(/[^w]/g, "").length > 50, `${text} can't be read`)
-    const line = [0, 1].find(line => Math.abs(y - topOf(line)) < 30)
+  // Each name is over the start of its chord.
+  const names = (await namesOn(page, rows)).map(({ text, line, x }) => {
     return [text, line, Math.round((20 * (x - left)) / width) / 5]
   })
   assert.deepEqual(names, [
     ["Dadd9", 0, 0], ["Bm7", 0, 1], ["Gmaj7", 0, 2], ["Asus4", 0, 3],
     ["Dadd9", 1, 0], ["Bm7", 1, 1],
+  ])
+})
+
+// Bm7 gives way at 14.55 seconds, so its place changes twice when it has almost ended.
+await withPage({ setUps: [holdTheSea, watchTheSheet] }, async page => {
+  await until("the page is ready", () => page.texts(".voices b"), ["D3"])
+  await page.swim(13.5)
+  for (const name of ["Dadd9", "Remove chord"]) await page.press(name)
+  await page.swim(0.7)
+  await page.press("Undo")
+  await page.swim(9)
+  const rows = await saveScore(page)
+  assert.deepEqual((await namesOn(page, rows)).map(({ text, line }) => [text, line]), [
+    ["Dadd9", 0], ["Bm7", 0],
+    ["Bm7", 1],
+    ["Bm7", 2], ["Gmaj7", 2], ["Asus4", 2],
   ])
 })

@@ -1,7 +1,8 @@
 // Paints the whole score as a sheet of music, with a line for each time through the progression.
 import browser
+import ../music/chord { Chord }
 import ../music/spelling { chord_name }
-import ../score/braid { Line, Stitch }
+import ../score/braid { Line }
 import ./color { deep_water, foam }
 import ./threads { Staff, paint_stitch }
 
@@ -32,19 +33,24 @@ pub fn paint_sheet(canvas: HTMLCanvasElement, lines: [Line]) {
 fn paint_line(pen: CanvasRenderingContext2D, line: Line) {
   staff = Staff { width: line_width, height: line_height, chord_count: line.chord_count }
   pen.font = "30px Palatino, Georgia, serif"
-  for stitch in line.chord_changes() { paint_bar_line(pen, staff, stitch) }
+  for i, stitch in line.chord_changes() {
+    // A line may begin too late in a chord for its name to fit, so that goes at the chord's start.
+    position = if i == 0 { stitch.position.floor() } else { stitch.position }
+    paint_bar_line(pen, staff, position, stitch.chord)
+  }
+
   for i in 1..line.stitches.size {
     paint_stitch(pen, staff, line.stitches[i - 1], line.stitches[i])
   }
 }
 
 // A name is painted on a patch of water, which covers that of a chord that was only just begun.
-fn paint_bar_line(pen: CanvasRenderingContext2D, staff: Staff, stitch: Stitch) {
-  x = staff.x_of(stitch.position)
+fn paint_bar_line(pen: CanvasRenderingContext2D, staff: Staff, position: F64, chord: Chord) {
+  x = staff.x_of(position)
   pen.fill_style = deep_water.css()
   pen.fill_rect(x, -36, 200, 46)
   pen.fill_style = foam.css(opacity: 0.15)
   pen.fill_rect(x, -30, 2, staff.height + 30.0)
   pen.fill_style = foam.css(opacity: 0.8)
-  pen.fill_text(chord_name(stitch.chord), x + 14.0, -4)
+  pen.fill_text(chord_name(chord), x + 14.0, -4)
 }

@@ -1,4 +1,5 @@
 import random
+import ./music/spelling { note_name }
 import ./scenes { Scene, ready_made_route }
 import ./sea/route
 
@@ -288,4 +289,18 @@ test "edits that are made and undone between two steps leave the braid on its li
 
   performance.step(piece)
   expect performance.braid.lines().size == 1
+}
+
+fn listed(performance: Performance, piece: Piece) -> List<Text> {
+  performance.tones(piece)
+    .map(tone => "{note_name(performance.chord(piece), tone.seat)} {tone.size}")
+}
+
+test "Night Dive's groups fill out its chords before they double a note" {
+  piece = Scene.night_dive.piece()
+  var performance = Performance(piece)
+  play(edit performance, piece, 11)
+  expect listed(performance, piece) == ["A♭2 59", "C4 56", "G3 19", "E♭4 10"]
+  play(edit performance, piece, 8)
+  expect listed(performance, piece) == ["E♭3 108", "G3 15", "B♭3 21"]
 }

@@ -1,7 +1,7 @@
 // Plays a piece a step at a time: the divers swim, the fish flee, and their groups take notes.
 import ./groups/groups { GroupId, Groups }
 import ./groups/partition { FishId, school_size }
-import ./music/choir { Choir, Voice, keeps_root, keeps_seats }
+import ./music/choir { Choir, Voice, doubles_only_when_full, keeps_root, keeps_seats }
 import ./music/chord { Chord }
 import ./music/progression { Playhead, Progression, whole_chord }
 import ./music/sustain { Life, Sustain }
@@ -92,6 +92,9 @@ pub fn Performance.step(edit self, piece: Piece) {
 
   // The root stays where it is in a tie, and the other voices keep their places in the chord.
   claim keeps_root(old @choir, @choir) and keeps_seats(old @choir, @choir)
+
+  // No note of the chord goes unsung while two groups sing another.
+  claim doubles_only_when_full(@choir.voices, @chord(piece))
 
   // A voice whose group has ended is held, just as it last was, until it's a beat old.
   claim @sustain.is_next_after(old @sustain, @tones(piece), @groups.of_fish, @groups.history.now)

@@ -1,7 +1,7 @@
 // Gives each group a voice, and each voice a seat in the chord.
 import ../groups/groups { GroupId, GroupOfFish }
 import ../groups/partition { FishId, school_size }
-import ./chord { Seat }
+import ./chord { Chord, Seat }
 
 // Every chord has a different note for each of this many seats.
 const own_note_seats = 7
@@ -68,6 +68,13 @@ pub spec fn keeps_seats(before: Choir, after: Choir) -> Bool {
         now.seat == was.seat or now.seat == 0 or now.seat < own_note_seats <= was.seat
       }
     }
+  }
+}
+
+// If two voices sing the same note, in any octaves, then every note of the chord is sung.
+pub spec fn doubles_only_when_full(voices: [Voice], chord: Chord) -> Bool {
+  voices.all_distinct(voice => chord.note_for(voice.seat) % 12) or every note in 0..12 {
+    not chord.has(note) or any voice in voices { chord.note_for(voice.seat) % 12 == note }
   }
 }
 

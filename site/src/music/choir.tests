@@ -1,5 +1,3 @@
-import ./chord { Chord }
-
 // Group 0 gets the first so many fish, group 1 the next, and so on.
 fn follow_sizes(edit choir: Choir, sizes: [Size]) {
   var of_fish: GroupOfFish = [0; school_size], next = 0

@@ -6,7 +6,6 @@ It's written in Stet, whose pages are experimental, and it has only been tried i
 
 ## Open questions
 
-- **May groups share a note?** With over seven they may, since a triad has just seven notes in the voices' range. No scene makes that many in ten minutes, but five divers can make twelve. The alternatives are a wider range, or a limit on voices.
 - **What else should be kept?** The score and Undo last only as long as the tab, and a scene or a link begins a new score. Earlier pieces are kept for good, with no way to name or delete one.
 
 ## Using it
@@ -30,7 +29,11 @@ The brief leaves open just what a split is, so these are the page's answers.
 - A **cluster** is a chain of fish that are close together right now. They have to come closer to join one than they have to go to leave it.
 - A **group** is what sings. Clusters that meet are one group at once. One that breaks away counts toward the group it left until none of its fish has met any other for a full beat. One fish is enough for a group.
 - A group's **main body** is the cluster that has most of its fish. Fish that have broken away join any main body that they meet, even a smaller one, and it keeps its voice.
-- The largest group has the root, and keeps it in a tie. Any other voice keeps its place in the chord unless it takes the root. With over seven groups, some may have to share a note, and one that's past the seventh place moves into the first of the seven that comes free.
+- The largest group takes the root at once, and keeps it in a tie.
+- **No note of the chord goes unsung while two groups sing another.** A note here means its name, in any octave, and "first" goes by the order of the chord's places.
+  - A new voice takes the first note that nobody sings, in its lowest place. If all are sung, it takes the first free place.
+  - If a reunion or a change of chord leaves a note unsung while another is doubled, the doubling voice in the latest place moves to the first unsung note, in its lowest place. That repeats as needed, by the end of that step, or of the next for an edit. A voice that's born in that step chooses first.
+  - Otherwise a voice keeps its place unless it takes the root. With over seven groups, some may share a pitch, and one that's past the seventh place moves into the first of the seven that comes free.
 - **A voice is heard for at least a beat.** If its group ends sooner, it's **held** until it's a beat old, with its bell ringing on, at its last loudness and side. It sings its last place in whatever chord is current, even if a newer voice takes that place, and then slides to the group that its fish have joined. The beat is the sea's, so it follows the tempo and stops for Pause, and a new performance ends the wait. This is only in the sound: a held voice isn't in the list or the braid.
 - A group's size sets its bell's loudness as it does its note's, so 1 fish is 18 decibels quieter than 64.
 - The echo is faint, since with a louder one, a group on one note could be louder than twice the fish on another.
@@ -47,8 +50,9 @@ These hold at every step of every piece, wherever the fish have swum. They're cl
 - **A split earns a voice only after a full beat.** No fish in a new voice has shared a cluster with a fish outside it at any step of the last beat, even if the tempo has changed.
 - **It doesn't wait longer than that,** unless its group has, within that beat, swum with fish that are now in another. Even then, fish that have met no others for a beat either have a group to themselves, or are the largest part of the old one.
 - **A group only ends when its main body meets another's,** and a fish only changes to a group that's already there by meeting it.
-- **Every voice is given a note of the current chord,** whether it's new or old. The largest group is given the root, and no other is. Up to seven voices never share a note.
-- **The root stays where it is in a tie.** Any other voice keeps its place in the chord, unless it takes the root or moves into the first seven places.
+- **Every voice is given a note of the current chord,** whether it's new or old. The largest group is given the root, and no other is. Up to seven voices never share a pitch.
+- **No note of the chord is unsung while two groups sing another,** at the end of any step.
+- **The root stays where it is in a tie.** Any other voice keeps its place in the chord, unless it takes the root, moves into the first seven places, or leaves a note that an earlier place still sings for the lowest place of one that no unmoved voice does.
 - **A voice whose group has ended is held until it's a beat old,** and no longer. It keeps its last size, side and place, and is given the current chord's note for that place.
 - **Rearranging the chords never cuts off the one that's playing.** If it's still in the piece that the performance is next given, it keeps its beat, plays to its end and leads to the chord that's now after it.
 
@@ -78,7 +82,7 @@ A piece from a link or from the browser's storage is refused unless it keeps its
 
 ### Only tested
 
-- How the fish swim, and that an empty sea brings them back to unison. Which group carries on at a reunion, and which free place a voice takes. Which group a voice slides to. That fish who lose their voice aren't given a new one within the beat.
+- How the fish swim, and that an empty sea brings them back to unison. Which group carries on at a reunion, which place a new voice takes, and which doubling voice moves to which note. Which group a voice slides to. That fish who lose their voice aren't given a new one within the beat.
 - That a diver's path is closed and stays in the sea.
 - The synth's samples, which are measured for pitch, loudness, stereo place, brightness, bells, slides and clicks. A voice is born on its note, but it passes through others as it slides to a new chord, a new place in the chord or a reunion.
 - What reaches the speakers from the built page. test/harmony.mjs hears the notes of up to three voices, their sides and loudness, the beat and the volume. test/listen.mjs hears that Pause, Mute, no volume and a hidden tab are silent. test/echo.mjs measures that the echo moves no note to one side, and keeps their levels within 3 decibels of each other. Nobody has judged the sound by ear.

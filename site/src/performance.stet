@@ -55,7 +55,7 @@ pub fn Performance.new(piece: Piece) -> Performance {
 
   groups = Groups()
   var choir = Choir()
-  choir.follow(groups.of_fish)
+  choir.follow(groups.of_fish, piece.progression.entries[0].chord)
   Performance {
     school: School(seed),
     groups,
@@ -91,7 +91,7 @@ pub fn Performance.step(edit self, piece: Piece) {
   claim @groups.ended_only_in_reunions(@school.clusters, old @groups)
 
   // The root stays where it is in a tie, and the other voices keep their places in the chord.
-  claim keeps_root(old @choir, @choir) and keeps_seats(old @choir, @choir)
+  claim keeps_root(old @choir, @choir) and keeps_seats(old @choir, @choir, @chord(piece))
 
   // No note of the chord goes unsung while two groups sing another.
   claim doubles_only_when_full(@choir.voices, @chord(piece))
@@ -113,10 +113,11 @@ pub fn Performance.step(edit self, piece: Piece) {
   @follow(piece)
   is_over = @playhead.advance(piece.progression, piece.tempo)
   if is_over or not @braid.leads_to(@playhead.position()) { @braid.start_line() }
+  playing = @chord(piece)
   @move_divers(piece)
   @school.swim(piece.divers.map(diver => @position_of(diver)))
   @groups.update(@school.clusters, piece.tempo)
-  @choir.follow(@groups.of_fish)
+  @choir.follow(@groups.of_fish, playing)
   @weave(piece)
   @sustain.follow(@tones(piece), @groups.of_fish, @groups.history.now)
 }

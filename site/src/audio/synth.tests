@@ -322,7 +322,7 @@ fn singers_through_a_split(end: Int, next: Int = 99) -> List<List<(Int, Bool)>> 
       Chord { root: 9, quality: :minor }
     }
 
-    choir.follow(of_fish)
+    choir.follow(of_fish, playing)
     tones = tone.tones_of(choir, playing, _ => Vector {})
     lives.follow(tones, of_fish, 60 * step)
     synth.follow(Cue { tones, held: lives.held(of_fish, playing), of_fish, beat: 0, volume: 1.0 })

@@ -93,6 +93,26 @@ pub fn Chord.note_for(self, seat: Seat) -> Note {
   first_from(lowest_harmony, (@root + @interval_for(seat).semitones) % 12) + 12 * octave
 }
 
+// The lowest seat whose note has the same name as this one's.
+pub fn Chord.lowest_like(self, seat: Seat) -> Seat {
+  claim result <= @quality.harmony().size and (result == 0) == (seat == 0)
+  claim if seat <= @quality.harmony().size { result == seat }
+
+  if seat == 0 { 0 } else { (seat - 1) % @quality.harmony().size + 1 }
+}
+
+pub fn Chord.has_same_note(self, a: Seat, b: Seat) -> Bool { @lowest_like(a) == @lowest_like(b) }
+
+pub proof fn like_seats_have_one_note(chord: Chord, a: Seat, b: Seat) {
+  claim chord.has_same_note(a, b) == (chord.note_for(a) % 12 == chord.note_for(b) % 12)
+}
+
+pub proof fn lowest_seats_have_every_note(chord: Chord, note: PitchClass) {
+  claim if chord.has(note) {
+    any seat in 0..=chord.quality.harmony().size { chord.note_for(seat) % 12 == note }
+  }
+}
+
 fn first_from(low: Note, pitch_class: PitchClass) -> Int { low + (pitch_class - low).floor_mod(12) }
 
 pub proof fn seats_have_different_notes(chord: Chord, a: Seat, b: Seat) {

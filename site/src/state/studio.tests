@@ -72,6 +72,7 @@ test "a saved piece that's damaged gives way to the first scene" {
   tab.store(:local, "piece", text.replace(`"number":2`, `"number":1`))
   tab.reload()
   expect chord_names(tab).size == 4 and diver_numbers(tab) == ["1", "2"]
+  expect tab.is_visible("Your saved piece couldn't be read.")
 }
 
 test "composing goes on when nothing can be saved" {
@@ -135,4 +136,41 @@ test "a composed piece only goes when it's rewritten, whatever else is done" {
     pick_scene(tab, "{tempo} bpm")
     expect tab.value("Tempo") == "{tempo}"
   }
+}
+
+// These are First Light at other tempos, and they're listed in this order.
+fn keep_pieces(tab: BrowserTab, tempos: [Int]) {
+  for tempo in reverse tempos {
+    tab.type("Tempo", "{tempo}")
+    pick_scene(tab, "First Light")
+  }
+}
+
+fn earlier_tempos(tab: BrowserTab) -> List<Int> {
+  tab.click("Scenes")
+  blurbs = tab.texts(css(".scene small"))
+  tab.press("escape")
+  blurbs[5..].map(blurb => blurb.split(' ').list()[5].to_int() else panic("it has a tempo"))
+}
+
+fn damage(piece: Str) -> Text { piece.replace(`"number":2`, `"number":1`) }
+
+fn open_with_second_of_three_damaged() -> BrowserTab {
+  tab = open_page()
+  keep_pieces(tab, [81, 82, 83])
+  text = tab.stored(:local, "shelf") else panic("they were saved")
+  var parts = text.split_text(`"divers"`).list().map(part => Text(part))
+  parts[2] = damage(parts[2])
+  tab.store(:local, "shelf", parts.join(`"divers"`))
+  tab.reload()
+  tab
+}
+
+test "an earlier piece that can't be read is announced, and the others stay" {
+  tab = open_with_second_of_three_damaged()
+  expect earlier_tempos(tab) == [81, 83]
+  expect tab.is_visible("An earlier piece couldn't be read.")
+  keep_pieces(tab, [84])
+  tab.reload()
+  expect earlier_tempos(tab) == [84, 81, 83]
 }

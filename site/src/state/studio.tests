@@ -174,3 +174,48 @@ test "an earlier piece that can't be read is announced, and the others stay" {
   tab.reload()
   expect earlier_tempos(tab) == [84, 81, 83]
 }
+
+fn stored_piece(tempo: Int) -> Text {
+  json.encode(Scene.first_light.piece()).replace(`"tempo":66`, "\"tempo\":{tempo}")
+}
+
+test "whichever earlier pieces are damaged, and however, the rest are listed and none is erased" {
+  set_time_limit(3m)
+  var chance = random.new(each(0..4))
+  readable = List.filled_by(1 + chance.below(4), i => 80 + i)
+  var damaged: List<Text> = [
+    damage(stored_piece(90)),
+    stored_piece(900),
+    stored_piece(91).replace("added_ninth", "added_tenth"),
+    stored_piece(92).replace("progression", "chords"),
+    stored_piece(93).replace("[1000,330]", "[9000,330]"),
+    "null",
+    "12345",
+    "[true]",
+  ]
+
+  chance.shuffle(edit damaged)
+  damaged.truncate(2 + chance.below(7))
+  var stored = readable.map(stored_piece)
+  for text in damaged { stored.insert(chance.below(stored.size + 1), text) }
+  tab = open_page()
+  tab.store(:local, "shelf", "\{\"pieces\":[{stored.join(",")}]}")
+  wait(200ms)
+  notice = "{damaged.size} earlier pieces couldn't be read."
+  expect earlier_tempos(tab) == readable and tab.is_visible(notice)
+  keep_pieces(tab, [99])
+  tab.reload()
+  expect earlier_tempos(tab) == [99] + readable and tab.is_visible(notice)
+  after = tab.stored(:local, "shelf") else panic("it was saved")
+  for text in damaged { expect after.contains(text) }
+}
+
+test "a list of earlier pieces that's been cut short is announced, and set aside at the next save" {
+  tab = open_page()
+  cut = "\{\"pieces\":[{stored_piece(80)[..99]}"
+  tab.store(:local, "shelf", cut)
+  tab.reload()
+  expect tab.is_visible("Your earlier pieces couldn't be read.")
+  keep_pieces(tab, [99])
+  expect earlier_tempos(tab) == [99] and tab.stored(:local, "shelf.unread") == cut
+}

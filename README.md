@@ -78,7 +78,9 @@ They don't cover the page's own state, which calls the step and keeps the synth 
 
 ### Checked as it runs
 
-A piece from a link or from the browser's storage is refused unless it keeps its type's rules, such as five divers at most, one to eight chords and routes that lie in the sea. If the saved piece is refused, the page opens on the first scene.
+A piece from a link or from the browser's storage is refused unless it keeps its type's rules, such as five divers at most, one to eight chords and routes that lie in the sea. If the saved piece is refused, the page says so, and opens on the first scene.
+
+Each earlier piece is read by itself. If one is refused, the page says so, its text is kept, and the others stay listed. If the list itself can't be read, the page says that too, and the next save sets its text aside under the key "shelf.unread".
 
 ### Only tested
 

@@ -3,16 +3,31 @@ import json { Json }
 import ./piece { Piece }
 import ./scenes { Scene }
 
-// The latest comes first.
-pub type Shelf { pub readonly pieces: List<Piece> }
+// The latest comes first. `unreadable` has the text of those that couldn't be read, which another
+// version of the page may have written.
+pub type Shelf { pub readonly pieces: List<Piece>, pub readonly unreadable: List<Text> = [] }
   // Nothing is ever taken off the shelf.
   claim every method {
-    every piece in old @pieces { @pieces.has(piece) }
+    @unreadable == old @unreadable and every piece in old @pieces { @pieces.has(piece) }
   }
 
-pub Shelf is Json
+pub Shelf is Json { is_saved = true }
 
 pub fn Shelf.new() -> Shelf { Shelf { pieces: [] } }
+
+data Stored is Json { pieces: List<json.RawJson>, unreadable: List<Text> = [] }
+
+// If it can't be read whole, each piece is read by itself, so a damaged one takes no others with
+// it.
+pub fn read_shelf(text: Str) -> Shelf? {
+  if json.try_decode<Shelf>(text) is some(whole) { return whole }
+  stored = try json.try_decode<Stored>(text)
+  texts = stored.pieces.map(piece => piece.json())
+  Shelf {
+    pieces: texts.filter_map(piece => json.try_decode<Piece>(piece)),
+    unreadable: texts.filter(piece => json.try_decode<Piece>(piece) is none) + stored.unreadable,
+  }
+}
 
 // Returns false if there's no need, since the piece can already be opened again.
 pub fn Shelf.add(edit self, piece: Piece) -> Bool {

@@ -11,7 +11,7 @@ import ../piece { Diver, DiverNumber, LapBeats, Piece, most_divers }
 import ../scenes { Scene, ready_made_route }
 import ../sea/route { Route }
 import ../sea/vector { Vector }
-import ../shelf { Shelf }
+import ../shelf { Shelf, read_shelf }
 
 // Undo would erase another tab's work, so the history starts again whenever that saves.
 live saved = storage.slot("piece", Scene.first_light.piece(), on.outside_change: forget_history())
@@ -22,9 +22,29 @@ pub live shared = link.piece_in(router.fragment())
 pub live piece = @shared else @saved.value
 
 // Undo doesn't outlast its tab, so a piece goes here before another takes its place.
-live shelf = storage.slot("shelf", Shelf())
+live shelf = storage.slot("shelf", Shelf(), from_text: read_shelf)
 
 pub live earlier_pieces = @shelf.value.pieces
+live unreadable_count = @shelf.value.unreadable.size
+
+task report_saved_piece {
+  run while @saved.is_unreadable
+
+  report_unreadable("Your saved piece")
+}
+
+task report_earlier_pieces {
+  restart on @shelf.is_unreadable, @unreadable_count
+
+  if @shelf.is_unreadable { report_unreadable("Your earlier pieces") }
+  if @unreadable_count == 1 { report_unreadable("An earlier piece") }
+  if @unreadable_count > 1 { report_unreadable("{@unreadable_count} earlier pieces") }
+}
+
+// Work may have been lost, so this stays until it's dismissed.
+fn report_unreadable(what: Str) {
+  toasts.show("{what} couldn't be read.", kind: :error, duration: 0s)
+}
 
 var history = undo.History<Piece>.new(max_steps: 200)
 

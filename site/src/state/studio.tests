@@ -207,7 +207,7 @@ test "whichever earlier pieces are damaged, and however, the rest are listed and
   tab.reload()
   expect earlier_tempos(tab) == [99] + readable and tab.is_visible(notice)
   after = tab.stored(:local, "shelf") else panic("it was saved")
-  for text in damaged { expect after.contains(text) }
+  for text in damaged { expect after.contains(json.quote(text)) }
 }
 
 test "a list of earlier pieces that's been cut short is announced, and set aside at the next save" {

@@ -4,10 +4,6 @@ A school of fish sings one note until your looping divers split it, and every se
 
 It's written in Stet, whose pages are experimental, and it has only been tried in Chromium.
 
-## Open questions
-
-- **What else should be kept?** The score and Undo last only as long as the tab, and a scene or a link begins a new score. Earlier pieces are kept for good, with no way to name or delete one.
-
 ## Using it
 
 - Press **Listen**. Headphones are best, since each group is heard from its own side.
@@ -15,7 +11,7 @@ It's written in Stet, whose pages are experimental, and it has only been tried i
 - **Pick a chord** above the score to rewrite it, or drag its handle to move it. There can be eight.
 - **Scenes** has pieces to start from. The link button copies a link to yours, and **Save score** downloads a picture of the score's last eight lines.
 
-Your piece is kept in the browser, and changes can be undone. Opening someone's link doesn't replace your piece until you change theirs. A piece that a link or a scene has replaced is listed under **Scenes**, from where you can open it again. Press `?` for the keys.
+Your piece is kept in the browser, and changes can be undone. Opening someone's link doesn't replace your piece until you change theirs. A piece that a link or a scene has replaced is listed under **Scenes**, from where you can open it again, or remove it with the bin beside it. The arrow keys reach both. Press `?` for the keys.
 
     stet run --watch    # serves it at http://127.0.0.1:8080
     stet prove          # proves the claims
@@ -40,6 +36,8 @@ The brief leaves open just what a split is, so these are the page's answers.
 - **The chord that's playing plays on** from the same beat when it's moved, or when another is moved, added or removed. That includes by Undo, by Redo, from another tab and while paused. After it comes whichever chord now follows it.
 - If the playing chord is itself removed, the next takes over from the same beat. If it was the last, the chords begin again.
 - The score has a line for each time through the chords. If the playing chord's place in the row changes, the braid carries on under it on a new line, so a saved score has the chords in the order that they were sung.
+- **An earlier piece stays until you remove it,** and confirm that. Undo doesn't bring it back. Removing it leaves the piece that's playing alone, so if they're the same, it's kept again when something replaces it. Pieces that can't be read are announced at each visit until they're removed too, by the last item under Scenes.
+- Earlier pieces have no names. The score and Undo last only as long as the tab, and a scene or a link begins a new score.
 
 ### Proved
 
@@ -61,9 +59,10 @@ These are claimed in site/src/audio.
 - **The synth is told just those voices,** held ones included, with their notes and sizes, and the playhead's beat. Each gets a singer that aims at its note, and a new singer starts right on it.
 - Working out the voices' notes, passing them to the singers and making the samples never panic.
 
-This is claimed in site/src/shelf.stet.
+These are claimed in site/src/shelf.stet and app.stet.
 
-- **Keeping one earlier piece never drops another,** and a piece is only left out if it's one of the scenes. That the page keeps yours whenever it's replaced is only tested.
+- **Keeping one earlier piece never drops another,** and a piece is only left out if it's one of the scenes. That the page keeps yours whenever it's replaced is only tested, and so is reading the list back from storage.
+- **Removing one leaves the others, in order,** and only the two actions that ask first may remove any. That they wait for a yes is only tested.
 
 ### Where the proofs stop
 

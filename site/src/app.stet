@@ -1,11 +1,18 @@
+import widgets/dialog
 import widgets/toasts
 import widgets/tooltips
+import ./shelf { Shelf }
+import ./state/studio
 import ./views/divers { Divers }
 import ./views/help { Help, hear_key }
 import ./views/score { Score }
 import ./views/sea { Sea }
 import ./views/top_bar { TopBar }
 import ./views/voices { Voices }
+
+// Nothing removes an earlier piece without asking.
+claim never uses Shelf.remove except [studio.ask_to_remove]
+claim never uses Shelf.remove_unreadable except [studio.ask_to_remove_unreadable]
 
 view Page() {
   <main class="instrument dark" on.keydown={hear_key(event)}>
@@ -14,6 +21,7 @@ view Page() {
     <aside><Divers/><Voices/></aside>
     <Score/>
     <Help/>
+    <dialog.ConfirmDialog/>
     <toasts.ToastList/>
     <tooltips.Tooltips/>
   </main>

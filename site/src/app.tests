@@ -1,5 +1,5 @@
 import test_tabs { css, open_blank_tab, wait }
-import ./helpers { diver_numbers, open_page }
+import ./helpers { diver_numbers, open_page, pick_scene }
 
 with test_tabs
 
@@ -82,6 +82,9 @@ test "the fullest piece fits a phone" {
   for _ in 0..3 { tab.click("Add diver") }
   expect not tab.overflows_horizontally(css("html"))
   expect not tab.overflows_horizontally(css(".chord"))
+  pick_scene(tab, "Still Water")
+  tab.click("Scenes")
+  expect not tab.overflows_horizontally(css(".earlier .scene"))
 }
 
 test "someone who has asked for less motion finds the sea paused" {

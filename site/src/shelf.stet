@@ -6,8 +6,8 @@ import ./scenes { Scene }
 // The latest comes first. `unreadable` has the text of those that couldn't be read, which another
 // version of the page may have written.
 pub type Shelf { pub readonly pieces: List<Piece>, pub readonly unreadable: List<Text> = [] }
-  // Nothing is ever taken off the shelf.
-  claim every method {
+  // Nothing leaves the shelf unless it's removed.
+  claim every method except [remove, remove_unreadable] {
     @unreadable == old @unreadable and every piece in old @pieces { @pieces.has(piece) }
   }
 
@@ -36,4 +36,18 @@ pub fn Shelf.add(edit self, piece: Piece) -> Bool {
   if @pieces.has(piece) or Scene.all.any(scene => scene.piece() == piece) { return false }
   @pieces.insert(0, piece)
   true
+}
+
+// This goes by the piece and not by its place, since another tab may have changed the list.
+pub fn Shelf.remove(edit self, piece: Piece) {
+  claim @pieces == (old @pieces).filter(other => other != piece)
+  claim @unreadable == old @unreadable
+
+  @pieces.retain(other => other != piece)
+}
+
+pub fn Shelf.remove_unreadable(edit self) {
+  claim @pieces == old @pieces
+
+  @unreadable.clear()
 }

@@ -2,6 +2,7 @@
 import router
 import storage
 import extra/undo
+import widgets/dialog
 import widgets/toasts
 import ../link
 import ../music/chord { Chord }
@@ -25,7 +26,7 @@ pub live piece = @shared else @saved.value
 live shelf = storage.slot("shelf", Shelf(), from_text: read_shelf)
 
 pub live earlier_pieces = @shelf.value.pieces
-live unreadable_count = @shelf.value.unreadable.size
+pub live unreadable_count = @shelf.value.unreadable.size
 
 task report_saved_piece {
   run while @saved.is_unreadable
@@ -100,6 +101,27 @@ pub fn forget_history() {
 pub fn open(other: Piece) {
   shelve_own_piece()
   change(it => it = other)
+}
+
+pub action ask_to_remove(earlier: Piece, description: Text) {
+  skip if running
+
+  if await confirm_removal("Remove this earlier piece?", description) {
+    @shelf.change(it => it.remove(earlier))
+  }
+}
+
+pub action ask_to_remove_unreadable(description: Text) {
+  skip if running
+
+  if await confirm_removal("Remove what couldn't be read?", description) {
+    @shelf.change(it => it.remove_unreadable())
+  }
+}
+
+fn confirm_removal(question: Str, description: Str) -> Bool {
+  detail = "{description}. This can't be undone."
+  await dialog.confirm(question, detail: detail, accept: "Remove", is_destructive: true)
 }
 
 // Says so if there's no room.

@@ -119,7 +119,7 @@ test "a composed piece only goes when it's rewritten, whatever else is done" {
       :open_link => tab.visit("/#{link.fragment_for(Scene.carousel.piece())}")
       :reopen_last => {
         tab.click("Scenes")
-        for key in ["end", "enter"] { tab.press(key) }
+        for key in ["end", "up", "enter"] { tab.press(key) }
       }
       :undo => tab.press("ctrl+z")
       :redo => tab.press("ctrl+shift+z")
@@ -218,4 +218,60 @@ test "a list of earlier pieces that's been cut short is announced, and set aside
   expect tab.is_visible("Your earlier pieces couldn't be read.")
   keep_pieces(tab, [99])
   expect earlier_tempos(tab) == [99] and tab.stored(:local, "shelf.unread") == cut
+}
+
+fn bin_of(tempo: Int) -> Text { "Remove Dadd9 Bm7 Gmaj7 Asus4, with 2 divers at {tempo} bpm" }
+
+test "an earlier piece is removed only once that's confirmed, and the one that's playing plays on" {
+  set_time_limit(2m)
+  tab = open_page()
+  keep_pieces(tab, [81, 82, 83])
+  wait(8s)
+  for target in ["Scenes", bin_of(82), "Cancel"] { tab.click(target) }
+  expect earlier_tempos(tab) == [81, 82, 83]
+  for target in ["Scenes", bin_of(82), "Remove"] { tab.click(target) }
+  expect earlier_tempos(tab) == [81, 83] and tab.is_visible("2 groups on Bm7")
+  tab.reload()
+  expect earlier_tempos(tab) == [81, 83] and tab.value("Tempo") == "66"
+  expect not tab.screen().contains("couldn't be read")
+}
+
+test "an earlier piece can be removed with the keys" {
+  tab = open_page()
+  keep_pieces(tab, [81, 82, 83])
+  for (answer, left) in [("escape", 3), ("tab enter", 2)] {
+    tab.press_in("Scenes", "enter")
+    for key in ["end", "up", "up", "enter"] { tab.press(key) }
+    expect tab.has_text(css("dialog"), "at 82 bpm")
+    for key in answer.split(' ') { tab.press(key) }
+    expect tab.is_focused("Scenes") and earlier_tempos(tab).size == left
+  }
+
+  expect earlier_tempos(tab) == [81, 83]
+}
+
+test "the piece that was asked about is the one removed, whatever another tab does meanwhile" {
+  set_time_limit(2m)
+  (tab, other) = (open_page(), open_page())
+  keep_pieces(tab, [81, 82, 83])
+  for target in ["Scenes", bin_of(82)] { tab.click(target) }
+  wait(200ms)
+  keep_pieces(other, [84])
+  if each(false, true) {
+    for target in ["Scenes", bin_of(82), "Remove"] { other.click(target) }
+  }
+
+  tab.click("Remove")
+  wait(200ms)
+  expect earlier_tempos(tab) == [84, 81, 83] and earlier_tempos(other) == [84, 81, 83]
+}
+
+test "a piece that can't be read is announced until it's removed" {
+  tab = open_with_second_of_three_damaged()
+  for (answer, is_announced) in [("Cancel", true), ("Remove", false)] {
+    for target in ["Scenes", "Remove 1 unreadable piece", answer] { tab.click(target) }
+    tab.reload()
+    expect tab.screen().contains("couldn't be read") == is_announced
+    expect earlier_tempos(tab) == [81, 83]
+  }
 }

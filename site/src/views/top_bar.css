@@ -13,8 +13,10 @@ hgroup p { margin: 0; color: var(--muted-foreground); font-size: 0.875rem; }
 .volume { width: 5.5rem; margin-inline: 0.4rem; }
 .sound { min-width: 6.5rem; }
 .scene { display: grid; justify-content: start; gap: 0; height: auto; padding-block: 0.4rem; text-align: start; }
-.scene b { font: italic 500 1.05rem var(--font-heading); }
+.scene b { font: italic 500 1.05rem var(--font-heading); white-space: normal; }
 .scene small { color: var(--muted-foreground); }
+.earlier { display: grid; grid-template-columns: minmax(0, 1fr) 2.75rem; }
+.remove { justify-content: center; height: auto; }
 
 @media (max-width: 1240px) {
   hgroup p { display: none; }

@@ -50,15 +50,34 @@ view SceneMenu() {
         <small>{scene.blurb}</small>
       </menus.MenuItem>
     }
-    for i, piece in studio.earlier_pieces key i {
-      <menus.MenuItem class="scene" on.click={open(piece)}>
-        <b>{piece.progression.entries.map(entry => chord_name(entry.chord)).join(" ")}</b>
-        <small>
-          "Yours, with {piece.divers.size.with_noun("diver", "divers")} at {piece.tempo} bpm"
-        </small>
+    for i, piece in studio.earlier_pieces key i { <EarlierPiece piece={piece}/> }
+    if studio.unreadable_count > 0 {
+      pieces = studio.unreadable_count.with_noun("unreadable piece", "unreadable pieces")
+      <menus.MenuItem on.click={studio.ask_to_remove_unreadable(pieces)}>
+        <Icon name={icons.trash_2}/>
+        "Remove {pieces}"
       </menus.MenuItem>
     }
   </menus.Menu>
+}
+
+view EarlierPiece(piece: Piece) {
+  chords = piece.progression.entries.map(entry => chord_name(entry.chord)).join(" ")
+  details = "with {piece.divers.size.with_noun("diver", "divers")} at {piece.tempo} bpm"
+
+  <div class="earlier" role="group">
+    <menus.MenuItem class="scene" on.click={open(piece)}>
+      <b>{chords}</b>
+      <small>"Yours, {details}"</small>
+    </menus.MenuItem>
+    <menus.MenuItem
+      class="remove"
+      aria-label="Remove {chords}, {details}"
+      on.click={studio.ask_to_remove(piece, "{chords}, {details}")}
+    >
+      <Icon name={icons.trash_2}/>
+    </menus.MenuItem>
+  </div>
 }
 
 fn open(piece: Piece) {

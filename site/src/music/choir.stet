@@ -266,9 +266,7 @@ proof fn filled_out_chord_lacks_no_note(voices: [Voice], chord: Chord) {
     like_seats_have_one_note(chord, a, b)
   }
 
-  if every voice in voices { not is_doubling(voices, chord, voice.seat) } {
-    prove voices.all_distinct(voice => chord.note_for(voice.seat) % 12)
-  } else {
+  if voices.any(voice => is_doubling(voices, chord, voice.seat)) {
     prove every note in 0..12 {
       not chord.has(note) or any voice in voices { chord.note_for(voice.seat) % 12 == note }
     } by {

@@ -90,7 +90,7 @@ pub fn Performance.step(edit self, piece: Piece) {
   // No voice drops out while its group is apart from the main body of every other.
   claim @groups.ended_only_in_reunions(@school.clusters, old @groups)
 
-  // The root stays where it is in a tie, and the other voices keep their places in the chord.
+  // The root stays where it is in a tie, and no other voice changes its place without cause.
   claim keeps_root(old @choir, @choir) and keeps_seats(old @choir, @choir, @chord(piece))
 
   // No note of the chord goes unsung while two groups sing another.
@@ -228,6 +228,10 @@ pub fn Performance.held(self, piece: Piece) -> List<Life> {
     @groups.of_fish.has(was.tone.group) or any life in result {
       identical(life.tone, Tone { ..was.tone, note: playing.note_for(was.tone.seat) })
     }
+  }
+
+  claim every life in result {
+    any was in @sustain.lives { was.tone.group == life.tone.group and was.fish == life.fish }
   }
 
   @sustain.held(@groups.of_fish, @chord(piece))

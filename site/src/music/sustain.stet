@@ -40,6 +40,7 @@ pub fn Sustain.held(self, of_fish: GroupOfFish, chord: Chord) -> List<Life> {
     .map(life => Life { ..life, tone: Tone { ..life.tone, note: chord.note_for(life.tone.seat) } })
 }
 
+// It has every voice that has a group, and just those others that were there and aren't a beat old.
 pub spec fn Sustain.is_next_after(
   self,
   before: Sustain,
@@ -67,7 +68,10 @@ pub spec fn Sustain.is_next_after(
     }
   }
 
-  holds_no_others = every life in @lives { of_fish.has(life.tone.group) or now - life.born < beat }
+  holds_no_others = every life in @lives {
+    of_fish.has(life.tone.group)
+      or (now - life.born < beat and any was in before.lives { identical(life, was) })
+  }
 
   has_every_tone and dates_from_birth and holds_the_young and holds_no_others
 }

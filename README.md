@@ -34,14 +34,14 @@ The brief leaves open just what a split is, so these are the page's answers.
 - A group's size sets its bell's loudness as it does its note's, so 1 fish is 18 decibels quieter than 64.
 - The echo is faint, since with a louder one, a group on one note could be louder than twice the fish on another.
 - **The chord that's playing plays on** from the same beat when it's moved, or when another is moved, added or removed. That includes by Undo, by Redo, from another tab and while paused. After it comes whichever chord now follows it.
-- If the playing chord is itself removed, the next takes over from the same beat. If it was the last, the chords begin again.
+- If the playing chord is itself removed, the next takes over from the same beat. If it was the last, the chords begin again at the next step. Undo then puts the chord back without returning to it, since another is now playing.
 - The score has a line for each time through the chords. If the playing chord's place in the row changes, the braid carries on under it on a new line, so a saved score has the chords in the order that they were sung.
 - **An earlier piece stays until you remove it,** and confirm that. Undo doesn't bring it back. Removing it leaves the piece that's playing alone, so if they're the same, it's kept again when something replaces it. Pieces that can't be read are announced at each visit until they're removed too, by the last item under Scenes.
 - Earlier pieces have no names. The score and Undo last only as long as the tab, and a scene or a link begins a new score.
 
 ### Proved
 
-These hold at every step of every piece, wherever the fish have swum. They're claimed of what the page calls: `Performance`, its `step`, its `tones` and what it has `held`, in site/src/performance.stet. No other method may change who sings what.
+These hold at every step of every piece, wherever the fish have swum. They're claimed of what the page calls: `Performance`, its `step`, its `tones` and what it has `held`, in site/src/performance.stet. No other method may change who has which place.
 
 - **Every fish counts toward exactly one group.** Each group has one voice, whose size is the number of its fish, and the sizes add up to 144. The school begins as one group.
 - **The clusters are the chains of close neighbors,** found afresh at each step. Fish in one cluster are always in one group.
@@ -73,7 +73,7 @@ They take these from the code, and tests hold each to an answer that was worked 
 - Where a group is, and the loudness and stereo place that its size and position give it.
 - How long a chord lasts and which of its beats is current, and that the chords have their textbook notes and names.
 
-They don't cover the page's own state, which calls the step and keeps the synth told, or the samples that a singer makes. A step that panicked would stop the sea, and that none does is only tested, on generated pieces.
+They don't cover the page's own state, which calls the step, passes on each edit and keeps the synth told, or the samples that a singer makes. A step that panicked would stop the sea, and that none does is only tested, on generated pieces.
 
 ### Checked as it runs
 

@@ -38,6 +38,20 @@ The brief leaves open just what a split is, so these are the page's answers.
 - The score has a line for each time through the chords. If the playing chord's place in the row changes, the braid carries on under it on a new line, so a saved score has the chords in the order that they were sung.
 - **An earlier piece stays until you remove it,** and confirm that. Undo doesn't bring it back. Removing it leaves the piece that's playing alone, so if they're the same, it's kept again when something replaces it. Pieces that can't be read are announced at each visit until they're removed too, by the last item under Scenes.
 - Earlier pieces have no names. The score and Undo last only as long as the tab, and a scene or a link begins a new score.
+- **From the start** begins a new performance and a new score, just as the piece's link would. It leaves the piece, Undo, the earlier pieces, Pause and Mute as they are.
+
+### Recordings
+
+- **A recording is the piece as it was when you confirmed, performed from the start.** It sings the page's notes at the page's times, held voices included. Nothing that you do afterward changes it, and making it changes neither the piece nor the performance that's playing.
+- It goes through the chords from once to as many times as fit in five minutes, not counting the WAV's fade. If another tab lengthens the piece while you're choosing, a choice that no longer fits becomes the most that does.
+- One is made at a time. One that's cancelled or fails downloads nothing, and a failure is announced.
+- Whatever changes in the step in which a chord begins falls exactly on that chord's first beat, in both kinds of file. The step in which the last chord ends is never taken, so no other chord begins.
+- **The WAV** is stereo, 48 kHz and 16 bits, and has the page's own sound with its echo. After the last chord, the voices keep their last notes and fade to silence over four seconds. Its peak is 1 decibel below full scale.
+- **The MIDI file** is of type 1, in 4/4 at the piece's tempo. Its first track has no notes, and has a marker for each chord, with b and # for flats and sharps. Every note belongs to every chord that it sounds under.
+  - Each place that's ever sung has a track, named "Root", "Part 2" and so on, with Choir Aahs on a channel of its own, never 10. Places past the fifteenth are left out, and the page says so if any were.
+  - A track sounds while any voice has its place, even a held one. A note lasts as long as the track keeps its pitch, even across a change of chord, and its velocity is 100. There are no bells or slides.
+  - Expression (controller 11) is 127 times the fourth root of the voice's share of the school, and pan (controller 10) runs from 1 through 64 to 127. Both are set before a note starts, and follow it.
+  - Two voices in one place make one note, and the larger sets both controllers. In a tie, a voice that still has its group comes before one that's held.
 
 ### Proved
 

@@ -9,6 +9,7 @@ It's written in Stet, whose pages are experimental, and it has only been tried i
 - Press **Listen**. Headphones are best, since each group is heard from its own side.
 - **Draw a loop** in the sea, and a diver swims it. There can be five. Drag a numbered buoy to move a route, or focus it and use the arrow keys. To draw with the keys, press Tab until a pen appears in the sea.
 - **Pick a chord** above the score to rewrite it, or drag its handle to move it. There can be eight.
+- **From the start**, or the key S, plays your piece from its beginning.
 - **Scenes** has pieces to start from. The link button copies a link to yours, and **Save score** downloads a picture of the score's last eight lines.
 
 Your piece is kept in the browser, and changes can be undone. Opening someone's link doesn't replace your piece until you change theirs. A piece that a link or a scene has replaced is listed under **Scenes**, from where you can open it again, or remove it with the bin beside it. The arrow keys reach both. Press `?` for the keys.

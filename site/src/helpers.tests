@@ -28,3 +28,10 @@ pub fn pick_scene(tab: BrowserTab, title: Str) {
   tab.click("Scenes")
   tab.click(css(".scene", showing: title))
 }
+
+pub fn copied_link(tab: BrowserTab) -> Text {
+  tab.click("Copy a link to this piece")
+  copied = tab.copied() else panic("a link was copied")
+  expect copied.starts_with("http")
+  "/#{copied.cut('#').1 else panic("a link has a fragment")}"
+}

@@ -24,6 +24,7 @@ pub live beat = @performance.playhead.beat_in_chord(studio.piece.progression)
 
 pub fn start_over() {
   @performance = Performance(studio.piece)
+  @step_share = 0.0
   @take_number += 1
 }
 

@@ -1,14 +1,7 @@
-import test_tabs { BrowserTab, css, open_tab, wait }
-import ../helpers { chord_names, diver_numbers, open_page, pick_scene }
+import test_tabs { css, open_tab, wait }
+import ../helpers { chord_names, copied_link, diver_numbers, open_page, pick_scene }
 
 with test_tabs
-
-fn copied_link(tab: BrowserTab) -> Text {
-  tab.click("Copy a link to this piece")
-  copied = tab.copied() else panic("a link was copied")
-  expect copied.starts_with("http")
-  "/#{copied.cut('#').1 else panic("a link has a fragment")}"
-}
 
 test "a friend who opens a link gets the same piece" {
   tab = open_page()

@@ -6,11 +6,12 @@ import ../state/speaker
 import ../state/studio
 import ./routes { cancel_gesture }
 
-type Shortcut = toggle_sound | toggle_playing | undo | redo | cancel | help
+type Shortcut = toggle_sound | toggle_playing | start_over | undo | redo | cancel | help
 
 const commands: List<Command<Shortcut>> = [
   Command { id: :toggle_sound, label: "Listen or mute", keys: "m" },
   Command { id: :toggle_playing, label: "Pause or play", keys: "p" },
+  Command { id: :start_over, label: "From the start", keys: "s" },
   Command { id: :undo, label: "Undo", keys: "mod+z" },
   Command { id: :redo, label: "Redo", keys: "mod+shift+z" },
   Command { id: :cancel, label: "Abandon a drag", keys: "escape" },
@@ -26,6 +27,7 @@ pub fn hear_key(event: KeyEvent) {
   match @listener.press(event, commands) else return {
     :toggle_sound => speaker.toggle()
     :toggle_playing => player.toggle_playing()
+    :start_over => player.start_over()
     :undo => studio.undo_change()
     :redo => studio.redo_change()
     :cancel => cancel_gesture()
@@ -54,7 +56,9 @@ pub view Help() {
     </p>
     <p>
       <b>"Write the chords"</b>
-      " above the score. Pick one to change it, or drag its handle to move it."
+      " above the score. Pick one to change it, or drag its handle to move it. "
+      <b>"From the start"</b>
+      " plays your piece as its link would, on a new score."
     </p>
     <shortcuts.Sheet commands={commands}/>
     <button class="primary" on.click={@is_open = false}>"Back to the sea"</button>

@@ -25,6 +25,7 @@ hgroup p { margin: 0; color: var(--muted-foreground); font-size: 0.875rem; }
 @media (max-width: 760px) {
   header { justify-content: center; }
   .tools { flex-wrap: wrap; justify-content: space-between; gap: 0; width: 100%; }
+  .tools > :global(.icon) { flex: 1 0 1.75rem; min-width: 0; max-width: 2.75rem; padding-inline: 0; }
   .volume { display: none; }
   .sound { min-width: 5.6rem; padding-inline: 0.5rem; }
   .scenes { gap: 0.1rem; padding-inline: 0.3rem; }

@@ -27,6 +27,9 @@ pub view TopBar() {
       <Tool label="Redo" disabled={not studio.can_redo} on.click={studio.redo_change()}>
         <Icon name={icons.redo_2}/>
       </Tool>
+      <Tool label="From the start" on.click={player.start_over()}>
+        <Icon name={icons.skip_back}/>
+      </Tool>
       <Tool
         label={if player.is_playing { "Pause" } else { "Play" }}
         on.click={player.toggle_playing()}

@@ -46,7 +46,7 @@ The brief leaves open just what a split is, so these are the page's answers.
 - **A recording is the piece as it was when you confirmed, performed from the start.** It sings the page's notes at the page's times, held voices included. Nothing that you do afterward changes it, and making it changes neither the piece nor the performance that's playing.
 - It goes through the chords from once to as many times as fit in five minutes, not counting the WAV's fade. If another tab lengthens the piece while you're choosing, a choice that no longer fits becomes the most that does.
 - One is made at a time. One that's cancelled or fails downloads nothing, and a failure is announced.
-- Whatever changes in the step in which a chord begins falls exactly on that chord's first beat, in both kinds of file. The step in which the last chord ends is never taken, so no other chord begins.
+- Whatever changes in the step in which a chord begins falls exactly on that chord's first beat, in both kinds of file. The step in which the last chord ends is left out, so no other chord begins.
 - **The WAV** is stereo, 48 kHz and 16 bits, and has the page's own sound with its echo. After the last chord, the voices keep their last notes and fade to silence over four seconds. Its peak is 1 decibel below full scale.
 - **The MIDI file** is of type 1, in 4/4 at the piece's tempo. Its first track has no notes, and has a marker for each chord, with b and # for flats and sharps. Every note belongs to every chord that it sounds under.
   - Each place that's ever sung has a track, named "Root", "Part 2" and so on, with Choir Aahs on a channel of its own, never 10. Places past the fifteenth are left out, and the page says so if any were.

@@ -41,7 +41,7 @@ pub fn Cue.of(performance: Performance, piece: Piece, volume_percent: Int) -> Cu
   }
 }
 
-fn Cue.sounding(self) -> List<Tone> { @tones + @held.map(life => life.tone) }
+pub fn Cue.sounding(self) -> List<Tone> { @tones + @held.map(life => life.tone) }
 
 // `fish` is one of the group's own. Once the group has gone, that shows which one it has joined.
 data Part { group: GroupId, fish: FishId, singer: Singer }

@@ -5,6 +5,7 @@ import ./shelf { Shelf }
 import ./state/studio
 import ./views/divers { Divers }
 import ./views/help { Help, hear_key }
+import ./views/recording { RecordingDialog }
 import ./views/score { Score }
 import ./views/sea { Sea }
 import ./views/top_bar { TopBar }
@@ -21,6 +22,7 @@ view Page() {
     <aside><Divers/><Voices/></aside>
     <Score/>
     <Help/>
+    <RecordingDialog/>
     <dialog.ConfirmDialog/>
     <toasts.ToastList/>
     <tooltips.Tooltips/>

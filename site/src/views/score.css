@@ -1,6 +1,7 @@
 header { flex-wrap: wrap; }
 .about { flex: 1; }
 .timing { display: flex; align-items: center; gap: 0.9rem; }
+.saving { display: flex; gap: inherit; }
 .tempo { display: flex; align-items: center; gap: 0.5rem; font-size: 0.85rem; }
 .tempo input { width: 6.5rem; }
 .tempo span { width: 3.6rem; font-variant-numeric: tabular-nums; white-space: nowrap; }

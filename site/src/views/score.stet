@@ -5,6 +5,7 @@ import ../music/time { fastest_tempo, slowest_tempo }
 import ../state/sharing
 import ../state/studio
 import ./chords { Chords }
+import ./recording { SaveRecording }
 import ./staff { Staff }
 
 pub view Score() {
@@ -23,10 +24,13 @@ pub view Score() {
         <Icon name={icons.plus}/>
         "Add chord"
       </button>
-      <button class="ghost small" on.click={sharing.download_score()}>
-        <Icon name={icons.download}/>
-        "Save score"
-      </button>
+      <div class="saving">
+        <button class="ghost small" on.click={sharing.download_score()}>
+          <Icon name={icons.download}/>
+          "Save score"
+        </button>
+        <SaveRecording/>
+      </div>
     </header>
     <Chords/>
     <Staff/>

@@ -1,18 +1,11 @@
 // Keeps the synth, which lives on the audio thread, told of what the choir is singing.
 import browser
-import random
 import sound
 import widgets/toasts
+import ../audio/echo { hall, sample_rate }
 import ../audio/synth { Cue, Synth }
 import ./player
 import ./studio
-
-const echo_seconds = 3.2
-
-// An echo adds to some held notes and takes from others, so a louder one would outweigh a group's
-// size. Which notes those are depends on the sample rate, so that's the same on every device.
-const echo_level = 0.13
-const sample_rate = 48_000
 
 // A browser allows sound only after a click or a key press, so this is made at the first of those.
 var context: AudioContext? = none
@@ -58,7 +51,7 @@ task sing {
   var (node, synth) =
     await sound.keep(audio, () => Synth(rate), Synth.fill, channels: 2) else return give_up()
   node.connect(audio.destination)
-  node.connect(echo(audio)).connect(GainNode(audio, gain: echo_level)).connect(audio.destination)
+  node.connect(echo_node(audio)).connect(audio.destination)
   loop {
     cue = current_cue()
     await synth.run((edit it) => it.follow(cue))
@@ -72,17 +65,9 @@ fn current_cue() -> Cue {
   Cue.of(player.performance, studio.piece, if is_heard { @volume } else { 0 })
 }
 
-// Noise that dies away sounds like a large hall. Dulling it puts the hall under water. Both sides
-// get the same noise, since any difference between them would move a note from its place.
-fn echo(audio: AudioContext) -> ConvolverNode {
-  length = (audio.sample_rate * echo_seconds).to_int_clamped(1)
-  var chance = random.new(0), dulled = 0.0, samples = List<F32>()
-  for i in 0..length {
-    dulled += (chance.float() - 0.5 - dulled) * 0.3
-    samples.push(F32(dulled * (1.0 - F64(i) / F64(length)).powi(3)))
-  }
-
-  buffer = audio.create_buffer(2, length, audio.sample_rate)
+fn echo_node(audio: AudioContext) -> ConvolverNode {
+  samples = hall(audio.sample_rate)
+  buffer = audio.create_buffer(2, samples.size, audio.sample_rate)
   for channel in 0..2 { buffer.copy_to_channel(Float32Array(samples), channel) }
-  ConvolverNode(audio, buffer: buffer)
+  ConvolverNode(audio, buffer: buffer, disable_normalization: true)
 }

@@ -2,10 +2,12 @@
 import icons { Icon }
 import widgets/dialog
 import ../recording/plan { Plan, most_times }
-import ../state/recorder
+import ../recording/wav { fade_seconds }
+import ../state/recorder { Format }
 import ../state/studio
 
 var is_choosing = false
+var chosen_format = Format.wav
 var chosen_times = 1
 
 // The piece may have grown since the choice was made, even while the dialog is open.
@@ -34,13 +36,32 @@ pub view RecordingDialog() {
   <dialog.Dialog class="choices" aria-label="Save a recording" on.close={@is_choosing = false}>
     <form on.submit={confirm()}>
       <h2>"Save a recording"</h2>
+      <fieldset>
+        <legend>"Kind of file"</legend>
+        for format in Format.all {
+          <label>
+            <input
+              type="radio"
+              name="format"
+              aria-label={format.label}
+              aria-description={format.blurb}
+              checked={format == @chosen_format}
+              on.change={@chosen_format = format}
+            />
+            <span>{format.label} <small>{format.blurb}</small></span>
+          </label>
+        }
+      </fieldset>
       <label>
         "Times through the chords"
         <select value={@planned.times} on.change={@chosen_times = value}>
           for times in 1..=most_times(studio.piece) { <option value="{times}">"{times}"</option> }
         </select>
       </label>
-      <p role="status">"It lasts {minutes_and_seconds(@planned.seconds())}."</p>
+      <p role="status">
+        "It lasts {minutes_and_seconds(@planned.seconds())}"
+        if @chosen_format == :wav { ", and then fades for {fade_seconds} seconds." } else { "." }
+      </p>
       <footer>
         <button type="button" on.click={@is_choosing = false}>"Cancel"</button>
         <button class="primary">"Save"</button>
@@ -51,7 +72,7 @@ pub view RecordingDialog() {
 
 fn confirm() {
   @is_choosing = false
-  recorder.record(@planned)
+  recorder.record(@planned, @chosen_format)
 }
 
 fn minutes_and_seconds(seconds: F64) -> Text {

@@ -1,4 +1,4 @@
-import test_tabs { BrowserTab, becomes_true, css, role, wait }
+import test_tabs { BrowserTab, becomes_true, css, wait }
 import ../helpers { chord_names, copied_link, open_page, pick_scene }
 import ../link
 import ../music/chord { Chord }
@@ -19,8 +19,9 @@ fn open_piece(chord_count: Size, chord_beats: ChordBeats, tempo: Tempo) -> Brows
 fn offered(tab: BrowserTab) -> List<Text> { tab.texts(css(".choices option")) }
 fn one_to(last: Size) -> List<Text> { List.filled_by(last, i => "{i + 1}") }
 
-fn start_midi(tab: BrowserTab, times: Int) {
+fn start(tab: BrowserTab, format: Str, times: Int) {
   tab.click("Save recording")
+  tab.click(format)
   tab.type(times_field, "{times}")
   tab.click("Save")
 }
@@ -34,18 +35,22 @@ fn downloaded(tab: BrowserTab) -> List<u8> {
 test "it offers as many times as fit in five minutes, and says how long they last" {
   tab = open_page()
   tab.click("Save recording")
-  expect offered(tab) == one_to(10) and tab.is_visible("It lasts 0:29.")
+  expect offered(tab) == one_to(10)
+    and tab.is_visible("It lasts 0:29, and then fades for 4 seconds.")
   tab.type(times_field, "10")
+  tab.click("MIDI")
   expect tab.is_visible("It lasts 4:51.")
 
   exact = open_piece(5, 4, 60)
   exact.click("Save recording")
   exact.type(times_field, "15")
-  expect offered(exact) == one_to(15) and exact.is_visible("It lasts 5:00.")
+  expect offered(exact) == one_to(15)
+    and exact.is_visible("It lasts 5:00, and then fades for 4 seconds.")
 
   longest = open_piece(8, 16, 40)
   longest.click("Save recording")
-  expect offered(longest) == ["1"] and longest.is_visible("It lasts 3:12.")
+  expect offered(longest) == ["1"]
+    and longest.is_visible("It lasts 3:12, and then fades for 4 seconds.")
 }
 
 test "a choice that no longer fits becomes the most that does" {
@@ -55,7 +60,7 @@ test "a choice that no longer fits becomes the most that does" {
   other.type("Tempo", "40")
   wait(200ms)
   expect offered(tab) == one_to(6) and tab.value(times_field) == "6"
-  expect tab.is_visible("It lasts 4:48.")
+  expect tab.is_visible("It lasts 4:48, and then fades for 4 seconds.")
 }
 
 test "closing the dialog records nothing" {
@@ -70,7 +75,7 @@ test "a MIDI file is of the piece as it was confirmed, from its start" {
   set_time_limit(2m)
   tab = open_page()
   wait(3s)
-  start_midi(tab, 2)
+  start(tab, "MIDI", 2)
   tab.type("Tempo", "100")
   pick_scene(tab, "Carousel")
   tab.hide()
@@ -93,7 +98,7 @@ test "a recording leaves a shared piece shared, and its performance where it was
   wait(6s)
   tab.click("Pause")
   before = (tab.texts(css(".voices li")), tab.attribute(css(".playhead"), "style"))
-  start_midi(tab, 1)
+  start(tab, "MIDI", 1)
   expect reader.read_midi(downloaded(tab))[0].texts(6)[0].1 == "Dadd9"
   expect (tab.texts(css(".voices li")), tab.attribute(css(".playhead"), "style")) == before
   expect tab.address() == address and tab.is_disabled("Undo") and tab.is_visible("Play")
@@ -108,6 +113,8 @@ test "a recording shows its progress, and the keys can cancel it and then make a
   set_time_limit(2m)
   tab = open_page()
   tab.press_in("Save recording", "enter")
+  tab.press_in("WAV", "down")
+  expect tab.is_checked("MIDI")
   tab.type(times_field, "10")
   tab.press_in("Save", "enter")
   wait(100ms)
@@ -120,6 +127,36 @@ test "a recording shows its progress, and the keys can cancel it and then make a
   expect tab.is_visible("The recording was cancelled.") and tab.downloads().is_empty()
   expect tab.is_focused("Save recording") and tab.count(css("progress")) == 0
 
-  start_midi(tab, 1)
+  start(tab, "MIDI", 1)
   expect reader.read_midi(downloaded(tab))[0].end == 32 * 1800
+}
+
+test "a WAV is the same from a sea that's paused, has no volume and has never been heard" {
+  set_time_limit(3m)
+  fresh = test_tabs.open_tab("/", browser: "fresh")
+  fresh.set_frame_rate(5)
+  fresh.click("Listen")
+  start(fresh, "WAV", 1)
+  first = downloaded(fresh)
+  fresh.close()
+  tab = open_page()
+  wait(20s)
+  tab.click("Pause")
+  tab.type("Volume", "0")
+  start(tab, "WAV", 1)
+  expect downloaded(tab) == first and tab.downloads()[0].name == "a-chord-of-snappers.wav"
+  expect (F64(first.size - 44) / 192_000.0).round_to(2) == 33.09
+  expect tab.is_visible("Listen") and tab.is_visible("Play")
+}
+
+test "the choices and the progress fit a phone" {
+  tab = open_page()
+  width = each(320, 360, 800)
+  tab.resize(width, 740)
+  tab.click("Save recording")
+  box = tab.bounding_box(css(".choices"))
+  expect box.x >= 0.0 and box.x + box.width <= F64(width) and box.height <= 740.0
+  expect not tab.overflows_horizontally(css(".choices"))
+  tab.click("Save")
+  expect tab.is_visible("Cancel recording") and not tab.overflows_horizontally(css("html"))
 }

@@ -1,3 +1,4 @@
+import site
 import widgets/dialog
 import widgets/toasts
 import widgets/tooltips
@@ -10,6 +11,8 @@ import ./views/score { Score }
 import ./views/sea { Sea }
 import ./views/top_bar { TopBar }
 import ./views/voices { Voices }
+
+const config = site.Config { wasm: ["site/src/recording/wav"] }
 
 // Nothing removes an earlier piece without asking.
 claim never uses Shelf.remove except [studio.ask_to_remove]

@@ -1,5 +1,27 @@
-// Reads a MIDI file back, from the standard and with none of the writer's code.
+import json
+import ../piece { Piece }
+import ./midi { midi_file }
+import ./plan { Plan }
+import ./transcript { Transcript }
+import ./wav { Tape }
 
+pub fn transcript_of(piece: Piece, times: Int) -> Transcript {
+  var transcript = Transcript(Plan(piece, times))
+  while not transcript.recorded.is_over() { transcript.advance(100) }
+  transcript
+}
+
+pub fn midi_of(piece: Piece, times: Int) -> List<u8> { midi_file(transcript_of(piece, times)) }
+
+pub fn wav_of(piece: Piece, times: Int) -> List<u8> {
+  var tape = Tape(json.encode(Plan(piece, times)))
+  while tape.progress() < 1.0 { tape.add_reel() }
+  var file = tape.header()
+  for i in 0..tape.reel_count() { file.extend(tape.reel_bytes(i)) }
+  file
+}
+
+// The rest reads a MIDI file back, from the standard and with none of the writer's code.
 pub data MidiNote { pitch: Int, from: Int, until: Int }
 pub data Control { at: Int, number: Int, value: Int }
 pub data MetaEvent { at: Int, kind: Int, contents: List<u8> }

@@ -3,13 +3,9 @@ import ../music/progression { Progression }
 import ../performance { Performance }
 import ../piece { Piece }
 import ../scenes { Scene }
-import ./helpers { Track, read_midi }
+import ./helpers { Track, midi_of, read_midi }
 
-fn tracks_of(piece: Piece, times: Int) -> List<Track> {
-  var written = Transcript(Plan(piece, times))
-  while not written.recorded.is_over() { written.advance(100) }
-  read_midi(midi_file(written))
-}
+fn tracks_of(piece: Piece, times: Int) -> List<Track> { read_midi(midi_of(piece, times)) }
 
 test "First Light is 32 beats of 4/4 at 66, with a marker for each chord and four choirs" {
   tracks = tracks_of(Scene.first_light.piece(), 1)

@@ -1,4 +1,5 @@
 // What's to be recorded: a piece, so many times through its chords. Times are in pulses.
+import json { Json }
 import ../music/chord { Chord }
 import ../music/time { beat, steps_per_second }
 import ../piece { Piece }
@@ -8,6 +9,8 @@ pub const most_minutes = 5
 // A plan has its own copy of the piece, so no later edit can reach it.
 pub type Plan { pub readonly piece: Piece, pub readonly times: Int }
   claim 1 <= @times <= most_times(@piece)
+
+pub Plan is Json
 
 pub fn Plan.new(piece: Piece, times: Int) -> Plan {
   require 1 <= times <= most_times(piece)

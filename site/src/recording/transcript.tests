@@ -2,13 +2,8 @@ import ../music/chord { Chord }
 import ../music/progression { Progression }
 import ../piece { Piece }
 import ../scenes { Scene }
+import ./helpers { transcript_of }
 import ./part { Controller }
-
-fn transcript_of(piece: Piece, times: Int) -> Transcript {
-  var transcript = Transcript(Plan(piece, times))
-  while not transcript.recorded.is_over() { transcript.advance(100) }
-  transcript
-}
 
 fn beats(pulse: Int) -> F64 { (F64(pulse) / 1800.0).round_to(2) }
 

@@ -7,14 +7,7 @@ import ../performance { Performance }
 import ../piece { Piece }
 import ../scenes { Scene }
 import ../sea/vector { Vector }
-
-fn file_of(piece: Piece, times: Int) -> List<u8> {
-  var tape = Tape(Plan(piece, times))
-  while tape.progress() < 1.0 { tape.add_reel() }
-  var file = tape.header()
-  for i in 0..tape.reel_count() { file.extend(tape.reel_bytes(i)) }
-  file
-}
+import ./helpers { wav_of }
 
 // Each side's samples, from -1 to 1.
 fn sides_of(file: [u8]) -> List<List<F64>> {
@@ -60,7 +53,7 @@ fn largest_jump(samples: [F64]) -> F64 {
 
 test "First Light sings its notes from their sides, and its last ones fade to silence" {
   set_time_limit(3m)
-  sides = sides_of(file_of(Scene.first_light.piece(), 1))
+  sides = sides_of(wav_of(Scene.first_light.piece(), 1))
   [left, right] = sides else panic("it's in stereo")
   expect (F64(left.size) / 48_000.0).round_to(2) == 33.09
   expect (20.0 * max(peak(left), peak(right)).log10()).is_near(-1.0, 0.001)
@@ -91,7 +84,7 @@ test "First Light sings its notes from their sides, and its last ones fade to si
 // Four beats at 100 are 2.4 seconds, so with the fade there are 307,200 frames of four bytes.
 test "the header says stereo, 48 kHz and 16 bits, and gives the length" {
   set_time_limit(2m)
-  file = file_of(Piece(Progression.of([Chord { root: 0, quality: :major }], 4), 100), 1)
+  file = wav_of(Piece(Progression.of([Chord { root: 0, quality: :major }], 4), 100), 1)
   expect file.size == 44 + 1_228_800
   expect file.starts_with("RIFF")
     and file[8..].starts_with("WAVEfmt ")
@@ -122,7 +115,7 @@ test "it's what the page's synth sings, with each sample's echo, scaled and fade
     dry.extend(block)
   }
 
-  sides = sides_of(file_of(piece, 1))
+  sides = sides_of(wav_of(piece, 1))
   response = hall(48_000.0)
   var pairs = List<(F64, F64)>()
   for i in 0..dry.size by 9973 {

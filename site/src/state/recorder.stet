@@ -1,5 +1,6 @@
 // Makes one recording at a time. That's done in a worker, so the sea and its sound carry on.
 import browser
+import json
 import tasks
 import worker
 import widgets/toasts
@@ -51,7 +52,7 @@ fn save(plan: Plan, format: Format) -> Outcome {
 }
 
 fn save_wav(plan: Plan) -> Outcome {
-  var kept = await worker.keep(() => Tape(plan)) else return :failed
+  var kept = await worker.keep(() => Tape(json.encode(plan))) else return :failed
   while @progress < 1.0 {
     @progress = await kept.run((edit it) => {
       it.add_reel()

@@ -5,7 +5,8 @@ import ../music/chord { Chord }
 import ../music/progression { ChordBeats, Progression }
 import ../music/time { Tempo }
 import ../piece { Piece }
-import ../recording/helpers as reader
+import ../recording/helpers as files { MidiNote, midi_of, read_midi, wav_of }
+import ../scenes { Scene }
 
 with test_tabs
 
@@ -80,11 +81,11 @@ test "a MIDI file is of the piece as it was confirmed, from its start" {
   pick_scene(tab, "Carousel")
   tab.hide()
   expect tab.is_visible("Cancel recording")
-  tracks = reader.read_midi(downloaded(tab))
+  tracks = read_midi(downloaded(tab))
   expect tab.downloads()[0].name == "a-chord-of-snappers.mid"
   expect tracks[0].texts(6).map(it => it.1).join(" ")
     == "Dadd9 Bm7 Gmaj7 Asus4 Dadd9 Bm7 Gmaj7 Asus4"
-  expect tracks[2].notes[0] == reader.MidiNote { pitch: 66, from: 142 * 66, until: 8 * 1800 }
+  expect tracks[2].notes[0] == MidiNote { pitch: 66, from: 142 * 66, until: 8 * 1800 }
   expect tab.is_visible("Your recording is ready.")
 }
 
@@ -99,7 +100,7 @@ test "a recording leaves a shared piece shared, and its performance where it was
   tab.click("Pause")
   before = (tab.texts(css(".voices li")), tab.attribute(css(".playhead"), "style"))
   start(tab, "MIDI", 1)
-  expect reader.read_midi(downloaded(tab))[0].texts(6)[0].1 == "Dadd9"
+  expect read_midi(downloaded(tab))[0].texts(6)[0].1 == "Dadd9"
   expect (tab.texts(css(".voices li")), tab.attribute(css(".playhead"), "style")) == before
   expect tab.address() == address and tab.is_disabled("Undo") and tab.is_visible("Play")
   expect tab.is_visible("Listen") and chord_names(open_page()) == ["Fmaj7", "Cadd9"]
@@ -128,25 +129,32 @@ test "a recording shows its progress, and the keys can cancel it and then make a
   expect tab.is_focused("Save recording") and tab.count(css("progress")) == 0
 
   start(tab, "MIDI", 1)
-  expect reader.read_midi(downloaded(tab))[0].end == 32 * 1800
+  expect read_midi(downloaded(tab))[0].end == 32 * 1800
 }
 
-test "a WAV is the same from a sea that's paused, has no volume and has never been heard" {
+// The files that these expect are made natively, and their own tests read and listen to them.
+test "a WAV is the same from a sea that's being heard, or is paused and has never been" {
   set_time_limit(3m)
-  fresh = test_tabs.open_tab("/", browser: "fresh")
-  fresh.set_frame_rate(5)
-  fresh.click("Listen")
-  start(fresh, "WAV", 1)
-  first = downloaded(fresh)
-  fresh.close()
   tab = open_page()
-  wait(20s)
-  tab.click("Pause")
-  tab.type("Volume", "0")
+  if each(false, true) {
+    tab.click("Listen")
+  } else {
+    wait(20s)
+    tab.click("Pause")
+    tab.type("Volume", "0")
+  }
+
   start(tab, "WAV", 1)
-  expect downloaded(tab) == first and tab.downloads()[0].name == "a-chord-of-snappers.wav"
-  expect (F64(first.size - 44) / 192_000.0).round_to(2) == 33.09
-  expect tab.is_visible("Listen") and tab.is_visible("Play")
+  expect downloaded(tab) == wav_of(Scene.first_light.piece(), 1)
+  expect tab.downloads()[0].name == "a-chord-of-snappers.wav"
+}
+
+test "the page's fish haven't strayed from the tests' by the end of a long recording" {
+  set_time_limit(3m)
+  tab = open_page()
+  pick_scene(tab, "Carousel")
+  start(tab, "MIDI", 7)
+  expect downloaded(tab) == midi_of(Scene.carousel.piece(), 7)
 }
 
 test "the choices and the progress fit a phone" {

@@ -77,6 +77,7 @@ async function open(send, address, setUps) {
     set: (name, value) => until(`set ${name} to ${value}`, () => run(set, name, value), true),
     texts: selector => run(texts, selector),
     swim: seconds => run(seconds => window.swim(seconds), seconds),
+    openAnother: () => open(send, address, []),
     hide: () => send("Target.createTarget", { url: "about:blank" }),
     show: () => send("Target.activateTarget", { targetId }),
   }

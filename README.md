@@ -11,6 +11,7 @@ It's written in Stet, whose pages are experimental, and it has only been tried i
 - **Pick a chord** above the score to rewrite it, or drag its handle to move it. There can be eight.
 - **From the start**, or the key S, plays your piece from its beginning.
 - **Scenes** has pieces to start from. The link button copies a link to yours, and **Save score** downloads a picture of the score's last eight lines.
+- **Save recording** downloads your piece as a WAV, for a film or a player, or as a MIDI file, for a sequencer. Choose how many times it goes through the chords. While it's being made you can carry on composing, and the same button shows its progress and cancels it.
 
 Your piece is kept in the browser, and changes can be undone. Opening someone's link doesn't replace your piece until you change theirs. A piece that a link or a scene has replaced is listed under **Scenes**, from where you can open it again, or remove it with the bin beside it. The arrow keys reach both. Press `?` for the keys.
 

@@ -63,6 +63,8 @@ test "the keys do what the help says" {
   tab = open_page()
   tab.press("?")
   expect tab.has_text(css("dialog"), "Pause or play")
+  expect tab.has_text(css(".shortcuts"), "From the start")
+  expect tab.has_text(css("dialog"), "Save recording")
   tab.click("Back to the sea")
   tab.press("p")
   expect tab.is_visible("Play")

@@ -60,6 +60,11 @@ pub view Help() {
       <b>"From the start"</b>
       " plays your piece as its link would, on a new score."
     </p>
+    <p>
+      <b>"Save recording"</b>
+      " performs your piece from the start, for up to five minutes, while the sea plays on. A WAV "
+      "is the sound itself. A MIDI file has a track for each place in the chord, for a sequencer."
+    </p>
     <shortcuts.Sheet commands={commands}/>
     <button class="primary" on.click={@is_open = false}>"Back to the sea"</button>
   </dialog.Dialog>

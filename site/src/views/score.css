@@ -1,13 +1,13 @@
 header { flex-wrap: wrap; }
 .about { flex: 1; }
 .timing { display: flex; align-items: center; gap: 0.9rem; }
-.saving { display: flex; gap: inherit; }
+.saving { display: flex; gap: inherit; margin-inline-start: auto; }
 .tempo { display: flex; align-items: center; gap: 0.5rem; font-size: 0.85rem; }
 .tempo input { width: 6.5rem; }
 .tempo span { width: 3.6rem; font-variant-numeric: tabular-nums; white-space: nowrap; }
 select { width: auto; min-height: 1.9rem; height: 1.9rem; padding-block: 0; }
 
-@media (max-width: 1180px) {
+@media (max-width: 1270px) {
   .about { display: none; }
   h2 { flex: 1; }
 }

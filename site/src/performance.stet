@@ -23,7 +23,7 @@ pub type Performance {
   pub readonly playhead: Playhead,
   pub readonly braid: Braid,
   // The chords as the playhead last found them.
-  progression: Progression,
+  pub readonly progression: Progression,
   // How far each diver has swum, by its number.
   laps: [F64; most_divers],
 }
@@ -230,6 +230,7 @@ pub fn Performance.held(self, piece: Piece) -> List<Life> {
     }
   }
 
+  claim every life in result { life.tone.note == playing.note_for(life.tone.seat) }
   claim every life in result {
     any was in @sustain.lives { was.tone.group == life.tone.group and was.fish == life.fish }
   }

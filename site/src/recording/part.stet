@@ -3,7 +3,7 @@ import ../music/chord { Note, Seat }
 import ../music/tone { Tone }
 import ./take { Span }
 
-pub data SungNote { pitch: Note, from: Int, until: Int }
+pub data SungNote { pitch: Note, from: Int, until: Int } where from < until
 
 pub table Controller | number: u8 {
   expression         | 11
@@ -20,8 +20,29 @@ pub type Part {
 
 pub fn Part.new(seat: Seat) -> Part { Part { seat } }
 
+pub spec fn Part.sounds(self, pitch: Int, pulse: Int) -> Bool {
+  any note in @notes { note.pitch == pitch and note.from <= pulse < note.until }
+}
+
+// It sounds as `before` did, and through the span, it also sounds what's sung from its seat.
+pub spec fn Part.is_next_after(self, before: Part, span: Span, tones: [Tone]) -> Bool {
+  @seat == before.seat and every pitch: Int {
+    every pulse: Int {
+      is_sung = any tone in tones { tone.seat == @seat and tone.note == pitch }
+      @sounds(pitch, pulse)
+        == (before.sounds(pitch, pulse) or (is_sung and span.from <= pulse < span.until))
+    }
+  }
+}
+
 // `tones` are all that sound through the span. In a tie for a seat, the first sets the controllers.
 pub fn Part.hear(edit self, span: Span, tones: [Tone]) {
+  proved require every a in tones {
+    every b in tones { a.seat != b.seat or a.note == b.note }
+  }
+
+  claim @is_next_after(old self, span, tones)
+
   in_seat = tones.filter(tone => tone.seat == @seat)
   lead = in_seat.max_by(tone => tone.size) else return
   if edit @notes.last() is some(last) and last.until == span.from and last.pitch == lead.note {

@@ -34,13 +34,18 @@ pub fn Plan.end(self) -> Int { @chord_count() * @chord_pulses() }
 
 pub fn Plan.seconds(self) -> F64 { F64(@end()) / F64(@piece.tempo * steps_per_second) }
 
-pub fn Plan.chord_at(self, pulse: Size) -> Chord {
+pub fn Plan.chord_at(self, pulse: Int) -> Chord {
+  require pulse >= 0
+
   entries = @piece.progression.entries
   entries[pulse / @chord_pulses() % entries.size].chord
 }
 
 // When what changes in this step is recorded. If a chord begins in it, that's on its first beat.
 pub fn Plan.time_of(self, step: Size) -> Int {
+  // It's never late, and is early by less than a step.
+  claim (step - 1) * @piece.tempo < result <= step * @piece.tempo and result >= 0
+
   pulse = step * @piece.tempo
   into_chord = pulse % @chord_pulses()
   if into_chord < @piece.tempo { pulse - into_chord } else { pulse }

@@ -1,8 +1,10 @@
 // Asks what to record, and shows how far that has got.
 import icons { Icon }
+import router
 import widgets/dialog
 import ../recording/plan { Plan, most_times }
 import ../recording/wav { fade_seconds }
+import ../state/player
 import ../state/recorder { Format }
 import ../state/studio
 
@@ -71,6 +73,12 @@ pub view RecordingDialog() {
 }
 
 fn confirm() {
+  // Making a recording can't change the piece, which is in storage or the address, or its playing.
+  claim never uses Storage
+  claim never uses router.replace
+  claim never uses player.start_over
+  claim never uses player.toggle_playing
+
   @is_choosing = false
   recorder.record(@planned, @chosen_format)
 }

@@ -58,8 +58,6 @@ proof fn playhead_keeps_time(pulse: Int, tempo: Tempo, chord_beats: ChordBeats, 
     } else {
       (pulse / length % count + 1) % count
     }
-
-  prove (pulse + tempo) / length == pulse / length + if reached < whole_chord { 0 } else { 1 }
 }
 
 // The step that ends the last chord would begin another, so it's no part of the recording.

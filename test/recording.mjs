@@ -95,3 +95,13 @@ for (const [format, pattern] of [["MIDI", /^worker/], ["WAV", /^worker/], ["WAV"
     await until("the next is saved", () => downloadCount(page), 1)
   })
 }
+
+// A browser that runs out of room fails only when the sound has been made.
+await withPage({ setUps: [watchThePage] }, async page => {
+  await page.run(() => {
+    window.File = function () { throw new RangeError("no room") }
+  })
+  await start(page, "WAV", 1)
+  await until("a WAV with no room fails", () => says(page, "couldn't make"), true)
+  assert.deepEqual([await downloadCount(page), await progress(page)], [0, null])
+})

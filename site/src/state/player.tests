@@ -1,5 +1,6 @@
 import test_tabs { BrowserTab, css, wait }
 import ../helpers { copied_link, diver_numbers, open_page, pick_scene }
+import ../recording/helpers as files { Track, read_midi }
 
 with test_tabs
 
@@ -13,7 +14,17 @@ fn has_braid(tab: BrowserTab) -> Bool {
   tab.color_at(css(".staff canvas"), box.width * 0.1, box.height * (1.0 - 0.235)).a > 0
 }
 
-test "From the start leaves the sea paused on an empty score, and then plays as the link does" {
+// The sizes that a MIDI file of 32 beats gives for where the playhead is.
+fn sizes_in(tracks: [Track], tab: BrowserTab) -> List<F64> {
+  style = tab.attribute(css(".playhead"), "style") else panic("the playhead has a place")
+  percent = style.cut(':').1?.cut('%').0.trim().to_float() else panic("that's a percentage")
+  tick = (percent * 32.0 * 18.0).round().to_int_clamped()
+  tracks
+    .filter(it => it.pitch_at(tick) is not none)
+    .map(it => 144.0 * (F64(it.control_at(11, tick) else panic("it's set")) / 127.0).powi(4))
+}
+
+test "From the start empties the score of a paused sea, which then plays as its link and MIDI do" {
   set_time_limit(3m)
   tab = open_page()
   pick_scene(tab, "Still Water")
@@ -28,6 +39,10 @@ test "From the start leaves the sea paused on an empty score, and then plays as 
   expect tab.is_visible("Unison on C") and tab.texts(css(".voices li")) == ["C3 root 144 fish"]
   expect tab.count(css(".beats .struck")) == 1
 
+  for name in ["Save recording", "MIDI", "Save"] { tab.click(name) }
+  wait(1s)
+  tracks = read_midi(tab.downloads()[0].body)
+
   friend = test_tabs.open_blank_tab(browser: "friend")
   friend.set_reduced_motion(true)
   friend.visit(copied_link(tab))
@@ -37,6 +52,10 @@ test "From the start leaves the sea paused on an empty score, and then plays as 
   for _ in 0..12 {
     wait(1s)
     expect voices(tab) == voices(friend)
+    listed = tab.texts(css(".voices .size")).filter_map(text => text.cut(' ').0.to_float())
+    recorded = sizes_in(tracks, tab)
+    expect recorded.size == listed.size
+    for i, size in listed { expect (recorded[i] / size).is_near(1.0, 0.04) }
     most_voices = max(most_voices, voices(tab).0.size)
   }
 

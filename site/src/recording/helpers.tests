@@ -1,5 +1,8 @@
 import json
-import ../piece { Piece }
+import ../piece { Diver, Piece }
+import ../scenes { Scene }
+import ../sea/route { Route }
+import ../sea/vector { Vector }
 import ./midi { midi_file }
 import ./plan { Plan }
 import ./transcript { Transcript }
@@ -19,6 +22,33 @@ pub fn wav_of(piece: Piece, times: Int) -> List<u8> {
   var file = tape.header()
   for i in 0..tape.reel_count() { file.extend(tape.reel_bytes(i)) }
   file
+}
+
+// Few pieces have so many voices at once. A search found these, and they get there by twice
+// through.
+pub fn piece_with_fifteen_places() -> Piece {
+  frantic_piece([
+    (600, 170, -440, 90), (760, 450, 150, 240), (500, 250, 330, 160), (770, 390, 290, 140),
+    (470, 330, 490, 70),
+  ])
+}
+
+pub fn piece_with_sixteen_places() -> Piece {
+  frantic_piece([
+    (570, 190, -410, 80), (700, 470, 150, 270), (480, 260, 350, 180), (760, 390, 320, 140),
+    (450, 320, 460, 80),
+  ])
+}
+
+fn frantic_piece(ovals: [(Int, Int, Int, Int)]) -> Piece {
+  var piece = Scene.still_water.piece()
+  piece.tempo = 100
+  for i, (x, y, half_width, half_height) in ovals {
+    piece.add_diver(Route.oval(Vector { x: F64(x), y: F64(y) }, F64(half_width), F64(half_height)))
+    piece.replace_diver(Diver { ..piece.divers[i], lap_beats: 8 })
+  }
+
+  piece
 }
 
 // The rest reads a MIDI file back, from the standard and with none of the writer's code.

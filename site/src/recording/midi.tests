@@ -3,7 +3,7 @@ import ../music/progression { Progression }
 import ../performance { Performance }
 import ../piece { Piece }
 import ../scenes { Scene }
-import ./helpers { Track, midi_of, read_midi }
+import ./helpers { Track, midi_of, piece_with_sixteen_places, read_midi }
 
 fn tracks_of(piece: Piece, times: Int) -> List<Track> { read_midi(midi_of(piece, times)) }
 
@@ -89,4 +89,13 @@ test "so has the file of any divers at any tempo" (drawn: Piece) {
   var piece = drawn
   piece.progression = Progression.of([drawn.progression.entries[0].chord], 4)
   expect_file_to_follow_the_page(piece, 2)
+}
+
+test "the first fifteen places have a channel each, and none has the drums'" {
+  set_time_limit(2m)
+  parts = tracks_of(piece_with_sixteen_places(), 2)[1..]
+  expect parts.flat_map(it => it.channels.keys())
+    == [1, 2, 3, 4, 5, 6, 7, 8, 9, 11, 12, 13, 14, 15, 16]
+  expect parts[14].name() == "Part 15"
+  expect_file_to_follow_the_page(piece_with_sixteen_places(), 2)
 }

@@ -106,6 +106,21 @@ test "a recording leaves a shared piece shared, and its performance where it was
   expect tab.is_visible("Listen") and chord_names(open_page()) == ["Fmaj7", "Cadd9"]
 }
 
+test "the page says so if a sixteenth place is left out, and not if there are fifteen" {
+  set_time_limit(2m)
+  is_too_many = each(false, true)
+  piece = if is_too_many {
+    files.piece_with_sixteen_places()
+  } else {
+    files.piece_with_fifteen_places()
+  }
+
+  tab = open_page(address: "/#{link.fragment_for(piece)}")
+  start(tab, "MIDI", 2)
+  expect read_midi(downloaded(tab)).size == 1 + 15
+  expect tab.is_visible("MIDI has room for 15 parts, so later ones were left out.") == is_too_many
+}
+
 fn progress(tab: BrowserTab) -> F64 {
   tab.attribute(css("progress"), "value")?.to_float() else panic("the bar has a value")
 }

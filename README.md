@@ -80,6 +80,14 @@ These are claimed in site/src/shelf.stet and app.stet.
 - **Keeping one earlier piece never drops another,** and a piece is only left out if it's one of the scenes. That the page keeps yours whenever it's replaced is only tested, and so is reading the list back from storage.
 - **Removing one leaves the others, in order,** and only the two actions that ask first may remove any. That they wait for a yes is only tested.
 
+These are claimed in site/src/recording, and the last in views/recording.stet.
+
+- **The most times that a piece can be recorded** is at least one, and is just as many as fit in five minutes.
+- **A recording begins as the page's performance does, and takes the page's own step** with the piece that was confirmed. At each step it has the voices that the page's synth would be told of, held ones included. A step's changes are recorded on time, or early by less than a step.
+- **At each step, each of the fifteen MIDI parts gains just the note that's sung from its place,** and any later place is noticed.
+- **Every MIDI note belongs to every chord that it sounds under,** and ends with the last chord at the latest. These two are about the notes as they're written down. Turning them into the file's bytes is only tested.
+- **Making a recording can't reach** the browser's storage or replace its address, which is where the piece is, and can't restart or pause the performance.
+
 ### Where the proofs stop
 
 They take these from the code, and tests hold each to an answer that was worked out by hand.
@@ -103,7 +111,10 @@ Each earlier piece is read by itself. If one is refused, the page says so, its t
 - That a diver's path is closed and stays in the sea.
 - The synth's samples, which are measured for pitch, loudness, stereo place, brightness, bells, slides and clicks. A voice is born on its note, but it passes through others as it slides to a new chord, a new place in the chord or a reunion.
 - What reaches the speakers from the built page. test/harmony.mjs hears the notes of up to three voices, their sides and loudness, the beat and the volume. test/listen.mjs hears that Pause, Mute, no volume and a hidden tab are silent. test/echo.mjs measures that the echo moves no note to one side, and keeps their levels within 3 decibels of each other. Nobody has judged the sound by ear.
-- All that the page shows and does: the lists, the sea, the braid, drawing by pointer or by keys, undo, saving and links. test/score.mjs reads the braid and the chords' names back from a saved picture.
+- A MIDI file's tracks, markers, controllers and bytes, that a note is unbroken while its pitch lasts, and that no sliver is left at a chord. The tests read the file back, and compare it with the page's performance at every step. It hasn't been opened in a sequencer.
+- A WAV's samples, which are compared with the synth's and a plain sum of their echoes, and measured for notes, sides, peak and fade. The page's files are compared byte for byte with those.
+- That a recording shows its progress, can be cancelled, announces a failure and carries on in a hidden tab. test/recording.mjs tries those in the built page, where five minutes of WAV take about 6 seconds and 200 MB on a desktop. No real phone has been tried.
+- All that the page shows and does: the lists, the sea, the braid, From the start, drawing by pointer or by keys, undo, saving and links. test/score.mjs reads the braid and the chords' names back from a saved picture.
 
 Several of these follow the first scene's performance, so retuning the school will change what they expect.
 
@@ -116,7 +127,8 @@ Several of these follow the first scene's performance, so retuning the school wi
 | music/ | Chords, time, and who sings what |
 | piece.stet, shelf.stet | What a person composes, and their earlier pieces |
 | performance.stet | One step of playing a piece |
-| audio/ | The synth, a plain function that runs on the audio thread |
+| audio/ | The synth, a plain function that runs on the audio thread, and its echo |
+| recording/ | Performing a piece into a MIDI file or a WAV. It runs in a worker, and the WAV as Wasm |
 | score/, paint/ | The braid, and all that's painted on a canvas |
 | app.stet, state/, views/ | The page's vars and markup. Nothing else has any |
 

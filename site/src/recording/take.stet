@@ -46,6 +46,7 @@ pub fn Take.step(edit self) {
   @steps += 1
 }
 
+// The playhead counts in shares of a chord, and a plan in pulses. A step moves the two alike.
 proof fn playhead_keeps_time(pulse: Int, tempo: Tempo, chord_beats: ChordBeats, count: Int) {
   require pulse >= 0 and 1 <= count <= most_chords
 

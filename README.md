@@ -42,6 +42,16 @@ The brief leaves open just what a split is, so these are the page's answers.
 - Earlier pieces have no names. The score and Undo last only as long as the tab, and a scene or a link begins a new score.
 - **From the start** begins a new performance and a new score, just as the piece's link would. It leaves the piece, Undo, the earlier pieces, Pause and Mute as they are.
 
+### Typed chords
+
+- **Type chords** opens a box with the piece's chords on one line, with b and # for flats and sharps. The line wraps where the box is too narrow for it, and it's selected, so that a paste replaces it. Enter or Apply makes it the piece's chords and closes the box. Escape, Cancel or a click outside changes nothing.
+- Any number of spaces, commas and bar lines (|) separate chords. A pasted tab, line break or no-break space counts as a space.
+- A chord is a letter from A to G in either case, then at most one of b, ♭, # and ♯, then its kind: nothing for major, or exactly m, sus4, maj7, m7, 7, add9, 6, m7b5 or m7♭5. The page spells it as usual, so A# shows as B♭.
+- **A line is refused whole** if it has any other word, no chords, or more than eight. The box keeps the text, and says why until that's changed. If any word can't be read, it quotes the first such, however many chords there are.
+- Applying is one edit, and leaves the divers, the tempo and the chords' length alone. Applying the chords that the piece has at that moment, however they're spelled, is no edit at all.
+- **A chord that's still in the line counts as moved,** so if it's playing, it plays on. Repeats of a chord are told apart by their neighbors, and then by their places. If the playing chord is gone, whichever now has its place in the row takes over from the same beat, and if none has, the chords begin again.
+- The sea plays on while the box is open, and no key in it is a shortcut. If another tab changes the piece meanwhile, the text stays.
+
 ### Recordings
 
 - **A recording is the piece as it was when you confirmed, performed from the start.** It sings the page's notes at the page's times, held voices included. Nothing that you do afterward changes it, and making it changes neither the piece nor the performance that's playing.

@@ -1,7 +1,6 @@
 // Ready-made pieces to start from.
-import ./music/chord { Chord, Quality }
+import ./music/line { read_line }
 import ./music/progression { ChordBeats, Progression }
-import ./music/spelling { chord_name }
 import ./music/time { Tempo }
 import ./piece { DiverNumber, Piece }
 import ./sea/route { Route }
@@ -43,18 +42,9 @@ fn Scene.routes(self) -> List<Route> {
   }
 }
 
-fn compose(chord_names: Str, chord_beats: ChordBeats, tempo: Tempo) -> Piece {
-  Piece(Progression.of(chord_names.split(' ').list().map(chord_named), chord_beats), tempo)
-}
-
-fn chord_named(name: Str) -> Chord {
-  for quality in Quality.all {
-    for root in 0..12 {
-      if chord_name(Chord { root, quality }) == name { return Chord { root, quality } }
-    }
-  }
-
-  panic("a scene only uses chords that exist")
+fn compose(line: Str, chord_beats: ChordBeats, tempo: Tempo) -> Piece {
+  chords = read_line(line) catch _ { panic("a scene only uses chords that exist") }
+  Piece(Progression.of(chords, chord_beats), tempo)
 }
 
 // Each diver has a different one, so that no two of them swim in step.

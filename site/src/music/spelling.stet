@@ -25,6 +25,11 @@ fn seat_spelling(chord: Chord, seat: Seat) -> Spelling {
 
 pub fn chord_name(chord: Chord) -> Text { "{pitch_name(chord, 0)}{chord.quality.suffix}" }
 
+// With b and # for flats and sharps, as a keyboard has them.
+pub fn plain_chord_name(chord: Chord) -> Text {
+  chord_name(chord).replace("♭", "b").replace("♯", "#")
+}
+
 // Such as "F♯".
 pub fn pitch_name(chord: Chord, seat: Seat) -> Text { seat_spelling(chord, seat).name() }
 

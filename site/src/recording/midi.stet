@@ -1,6 +1,6 @@
 // Writes a transcript as a Standard MIDI File. A tick is a pulse, so no time has to be rounded.
 import ../music/chord { Seat }
-import ../music/spelling { chord_name }
+import ../music/spelling { plain_chord_name }
 import ../music/time { beat }
 import ./part { Part }
 import ./plan { Plan }
@@ -50,7 +50,7 @@ fn conductor_events(plan: Plan) -> List<Event> {
   microseconds_a_beat.put_be32(u32((60_000_000 + plan.piece.tempo / 2) / plan.piece.tempo))
   markers = List.filled_by(plan.chord_count(), i => {
     at = i * plan.chord_pulses()
-    meta(at, :marker, chord_name(plan.chord_at(at)).replace("♭", "b").replace("♯", "#"))
+    meta(at, :marker, plain_chord_name(plan.chord_at(at)))
   })
 
   [

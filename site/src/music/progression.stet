@@ -32,6 +32,8 @@ pub fn Progression.of(chords: [Chord], chord_beats: ChordBeats) -> Progression {
   }
 }
 
+pub fn Progression.chords(self) -> List<Chord> { @entries.map(entry => entry.chord) }
+
 pub fn Progression.is_full(self) -> Bool { @entries.size == most_chords }
 
 // The new chord is a fourth above the last, which is the smoothest way for a chord to lead on.
@@ -47,6 +49,51 @@ pub fn Progression.add_chord(edit self) {
 pub fn Progression.set_chord(edit self, id: EntryId, chord: Chord) {
   at = @find(id) else return
   @entries[at].chord = chord
+}
+
+// A chord that's still there keeps its id, so the playhead follows it as if it had been dragged.
+pub fn Progression.set_chords(edit self, chords: [Chord]) {
+  require 1 <= chords.size <= most_chords
+
+  if chords == @chords() { return }
+  var ids = List<EntryId?>.filled(chords.size, none)
+  for (from, to) in likely_moves(@chords(), chords) {
+    if ids[to] is none and not ids.has(@entries[from].id) { ids[to] = @entries[from].id }
+  }
+
+  var entries = List<Entry>()
+  for at, chord in chords {
+    id = ids[at] else unused_id(ids)
+    ids[at] = id
+    entries.push(Entry { id, chord })
+  }
+
+  @entries = entries
+}
+
+// Each way that a chord could have got from one list to the other, with the likeliest first. That
+// tells its repeats apart: the unchanged ends come first, and then what moved in the most company.
+fn likely_moves(before: [Chord], after: [Chord]) -> List<(Size, Size)> {
+  var moves = List<(Size, Size)>()
+  for from in 0..before.size {
+    for to in 0..after.size {
+      if before[from] == after[to] { moves.push((from, to)) }
+    }
+  }
+
+  moves.sorted_by(((from, to)) => {
+    is_at_an_end = before[..from] == after[..to] or before[from..] == after[to..]
+    company = moves.count(other => other.1 - other.0 == to - from)
+    (not is_at_an_end, -company, (to - from).abs())
+  })
+}
+
+fn unused_id(ids: [EntryId?]) -> EntryId {
+  for id in 0..most_chords {
+    if not ids.has(id) { return id }
+  }
+
+  panic("there are as many ids as places")
 }
 
 // The only chord can't be removed, since the school has to have something to sing.

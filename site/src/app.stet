@@ -10,6 +10,7 @@ import ./views/recording { RecordingDialog }
 import ./views/score { Score }
 import ./views/sea { Sea }
 import ./views/top_bar { TopBar }
+import ./views/typing { TypingDialog }
 import ./views/voices { Voices }
 
 const config = site.Config { wasm: ["site/src/recording/wav"] }
@@ -26,6 +27,7 @@ view Page() {
     <Score/>
     <Help/>
     <RecordingDialog/>
+    <TypingDialog/>
     <dialog.ConfirmDialog/>
     <toasts.ToastList/>
     <tooltips.Tooltips/>

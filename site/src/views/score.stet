@@ -7,6 +7,7 @@ import ../state/studio
 import ./chords { Chords }
 import ./recording { SaveRecording }
 import ./staff { Staff }
+import ./typing { TypeChords }
 
 pub view Score() {
   <section class="panel score">
@@ -24,6 +25,7 @@ pub view Score() {
         <Icon name={icons.plus}/>
         "Add chord"
       </button>
+      <TypeChords/>
       <div class="saving">
         <button class="ghost small" on.click={sharing.download_score()}>
           <Icon name={icons.download}/>

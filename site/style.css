@@ -67,4 +67,7 @@
   .instrument > .sea { aspect-ratio: 4 / 3; max-height: 85dvh; width: 100%; }
   .instrument > aside { display: flex; flex-direction: column; order: 1; }
   .instrument .voices { min-height: 16rem; }
+
+  /* At the bottom, a toast could cover Apply and Cancel. */
+  .instrument:has(.typing) .toasts { --toasts-inset: 0.5rem 1rem auto; }
 }

@@ -15,4 +15,8 @@ select { width: auto; min-height: 1.9rem; height: 1.9rem; padding-block: 0; }
 @media (max-width: 760px) {
   .score > header { column-gap: 0; }
   .timing { order: 1; justify-content: space-between; width: 100%; }
+
+  /* The slider gives way, so that the chords' length can be read in full. */
+  .tempo, .tempo input { min-width: 0; }
+  .tempo span, select { flex: none; }
 }

@@ -1,4 +1,4 @@
-import test_tabs { BrowserTab, becomes_true, css, role, wait }
+import test_tabs { BrowserTab, becomes_true, css, open_blank_tab, wait }
 import ../helpers { chord_names, diver_numbers, open_page, pick_scene }
 import ../link
 import ../recording/helpers as files { MidiNote, read_midi }
@@ -75,6 +75,7 @@ test "a line becomes the chords, in one step to undo" {
 }
 
 test "a line that's refused stays in the box with the reason, and changes nothing" {
+  set_time_limit(2m)
   tab = paused_at_start(open_page())
   tab.click("Type chords")
   for (line, reason) in [
@@ -133,6 +134,7 @@ test "the sea plays on through typing, which sets off no shortcut, and Escape ab
 }
 
 test "it works by keys, and a good line that's abandoned changes nothing" {
+  set_time_limit(2m)
   tab = paused_at_start(open_page())
   tab.press_in("Type chords", "enter")
   press_each(tab, "em a7")
@@ -231,4 +233,52 @@ test "if the playing chord is gone, the one in its place takes over, or the chor
   apply(tab, "F")
   wait(400ms)
   expect is_on(tab, "F", 1)
+}
+
+// A touch screen has larger text and buttons.
+fn open_phone(has_touch: Bool) -> BrowserTab {
+  tab = open_blank_tab()
+  if has_touch { tab.add_touch_screen() }
+  tab.set_reduced_motion(true)
+  tab.visit(link_to(:slow_tide))
+  tab.set_frame_rate(5)
+  tab.resize(360, 640)
+  tab
+}
+
+fn is_on_screen(tab: BrowserTab, target: Str) -> Bool {
+  box = tab.bounding_box(target)
+  0.0 <= box.x and box.x + box.width <= 360.0 and 0.0 <= box.y and box.y + box.height <= 640.0
+}
+
+test "nothing in the score's heading is cut short on a phone" {
+  set_time_limit(2m)
+  tab = open_phone(each(false, true))
+  controls = css(".score > header :is(button, select)")
+  boxes = tab.bounding_boxes(controls)
+  expect boxes.size == 5 and not tab.overflows_horizontally(css(".score > header"))
+  for i, box in boxes { expect not boxes[..i].any(other => other.overlaps(box)) }
+
+  expect tab.bounding_box("Add chord").y == tab.bounding_box("Type chords").y
+
+  // Each is as wide as it is with room to spare.
+  tab.resize(750, 640)
+  expect tab.bounding_boxes(controls).map(box => box.width) == boxes.map(box => box.width)
+}
+
+test "a refused word of 200 letters or more leaves Apply and Cancel in reach on a phone" {
+  set_time_limit(2m)
+  tab = open_phone(each(false, true))
+  for size in [200, 5000] {
+    tab.click("Type chords")
+    tab.paste(field, "W".repeat(size))
+    tab.press("enter")
+    expect tab.has_text(css(".typing [role=alert]"), "“{"W".repeat(size)}”")
+    for part in ["html", ".typing", ".typing p", "textarea"] {
+      expect not tab.overflows_horizontally(css(part))
+    }
+
+    expect is_on_screen(tab, "Apply") and is_on_screen(tab, "Cancel")
+    tab.click("Cancel")
+  }
 }

@@ -9,6 +9,7 @@ It's written in Stet, whose pages are experimental, and it has only been tried i
 - Press **Listen**. Headphones are best, since each group is heard from its own side.
 - **Draw a loop** in the sea, and a diver swims it. There can be five. Drag a numbered buoy to move a route, or focus it and use the arrow keys. To draw with the keys, press Tab until a pen appears in the sea.
 - **Pick a chord** above the score to rewrite it, or drag its handle to move it. There can be eight.
+- **Type chords** lets you type or paste them all on one line, such as `C Am7 | Bb F#m7b5`. Enter applies it, and Escape leaves your chords as they were.
 - **From the start**, or the key S, plays your piece from its beginning.
 - **Scenes** has pieces to start from. The link button copies a link to yours, and **Save score** downloads a picture of the score's last eight lines.
 - **Save recording** downloads your piece as a WAV, for a film or a player, or as a MIDI file, for a sequencer. Choose how many times it goes through the chords. While it's being made you can carry on composing, and the same button shows its progress and cancels it.
@@ -134,7 +135,7 @@ Several of these follow the first scene's performance, so retuning the school wi
 |-|-|
 | sea/ | Routes, and how the school swims |
 | groups/ | Which fish count as a group |
-| music/ | Chords, time, and who sings what |
+| music/ | Chords, how they're typed, time, and who sings what |
 | piece.stet, shelf.stet | What a person composes, and their earlier pieces |
 | performance.stet | One step of playing a piece |
 | audio/ | The synth, a plain function that runs on the audio thread, and its echo |
@@ -142,4 +143,4 @@ Several of these follow the first scene's performance, so retuning the school wi
 | score/, paint/ | The braid, and all that's painted on a canvas |
 | app.stet, state/, views/ | The page's vars and markup. Nothing else has any |
 
-It uses Stet's look, icons, sortable, undo, menus, dialog, toasts, tooltips and shortcuts. It leaves out extra/data_table, since the voices and the divers are a few live meters and controls, with nothing to sort or filter. It leaves out extra/panes and extra/gestures too, since the layout is fixed and the sea is never panned or zoomed.
+It uses Stet's look, icons, sortable, undo, menus, dialog, toasts, tooltips and shortcuts. It leaves out extra/data_table, since the voices and the divers are a few live meters and controls, with nothing to sort or filter. It leaves out extra/panes and extra/gestures too, since the layout is fixed and the sea is never panned or zoomed. Type chords doesn't use combobox or its MultiSelect, since a line is plain text that's taken or refused whole, with nothing to pick.

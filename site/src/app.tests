@@ -65,6 +65,7 @@ test "the keys do what the help says" {
   expect tab.has_text(css("dialog"), "Pause or play")
   expect tab.has_text(css(".shortcuts"), "From the start")
   expect tab.has_text(css("dialog"), "Save recording")
+  expect tab.has_text(css("dialog"), "Type chords")
   tab.click("Back to the sea")
   tab.press("p")
   expect tab.is_visible("Play")

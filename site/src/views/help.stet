@@ -61,6 +61,11 @@ pub view Help() {
       " plays your piece as its link would, on a new score."
     </p>
     <p>
+      <b>"Type chords"</b>
+      " takes up to eight at once, typed or pasted, as in C Am7 | Bb F#m7b5. Use b and # for flats "
+      "and sharps. Enter applies the line, and Escape leaves your chords as they were."
+    </p>
+    <p>
       <b>"Save recording"</b>
       " performs your piece from the start, for up to five minutes, while the sea plays on. A WAV "
       "is the sound itself. A MIDI file has a track for each place in the chord, for a sequencer."

@@ -1,5 +1,6 @@
 // What a person composes: the divers with their routes, and the chords.
 import json { Json }
+import ./music/line { read_line }
 import ./music/progression { Progression }
 import ./music/time { Tempo }
 import ./sea/route { Route }
@@ -71,4 +72,19 @@ pub fn Piece.replace_diver(edit self, diver: Diver) {
 
 pub fn Piece.remove_diver(edit self, number: DiverNumber) {
   @divers.retain(diver => diver.number != number)
+}
+
+pub fn Piece.apply_line(edit self, line: Str) {
+  // A line that's refused changes nothing, and nor does one with the chords that are already there.
+  claim if read_line(line) returns chords {
+    succeeds and @progression.chords() == chords
+  } else {
+    fails
+  }
+
+  claim if fails or @progression.chords() == old @progression.chords() { identical(self, old self) }
+  claim identical(@divers, old @divers) and @tempo == old @tempo
+  claim @progression.chord_beats == old @progression.chord_beats
+
+  @progression.set_chords(read_line(line))
 }

@@ -45,6 +45,11 @@ pub table Quality | label: Str  | suffix: Str {
 
 Quality is Json
 
+// The suffix as a keyboard has it.
+pub fn Quality.plain_suffix(self) -> Str {
+  if self == :half_diminished { "m7b5" } else { @suffix }
+}
+
 // The chord's other notes, in the order that new voices take them. The one that gives the chord its
 // character comes first, so that even two groups are enough to hear it.
 pub fn Quality.harmony(self) -> List<Interval> {

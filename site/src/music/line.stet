@@ -6,6 +6,20 @@ import ./spelling { chord_name, plain_chord_name }
 
 pub type Refusal = unreadable(word: Text) | no_chords | too_many
 
+// Every chord that the page can name can be typed, as it's shown or as the box writes it.
+pub proof fn every_chord_comes_back(root: PitchClass, quality: Quality) {
+  spec chord = Chord { root, quality }
+  claim read_chord(chord_name(chord)) == chord by {
+    cases root
+    cases quality
+  }
+
+  claim read_chord(plain_chord_name(chord)) == chord by {
+    cases root
+    cases quality
+  }
+}
+
 pub fn write_line(chords: [Chord]) -> Text { chords.map(plain_chord_name).join(" ") }
 
 pub fn read_line(line: Str) -> List<Chord> fails Refusal {
@@ -13,6 +27,20 @@ pub fn read_line(line: Str) -> List<Chord> fails Refusal {
 }
 
 fn read_words(words: [Str]) -> List<Chord> fails Refusal {
+  spec first_unreadable = words.first_where(word => read_chord(word) is none)
+  claim succeeds == (first_unreadable is none and 1 <= words.size <= 8)
+  claim if succeeds {
+    result.size == words.size and every i, word in words { read_chord(word) == result[i] }
+  }
+
+  claim if fails why {
+    match why {
+      :unreadable(word) => first_unreadable == word
+      :no_chords => words.is_empty()
+      :too_many => first_unreadable is none and words.size > 8
+    }
+  }
+
   var chords = List<Chord>()
   for word in words {
     chords.push(read_chord(word) else fail Refusal.unreadable(word))
@@ -50,6 +78,5 @@ fn cut_accidental(text: Str) -> (Int, Str) {
 }
 
 fn quality_of(kind: Str) -> Quality? {
-  if kind == "m7b5" { return :half_diminished }
-  Quality.all.first_where(quality => quality.suffix == kind)
+  Quality.all.first_where(quality => kind == quality.suffix or kind == quality.plain_suffix())
 }

@@ -41,6 +41,11 @@ test "a line is written with b and #" {
   expect write_line(read_line("c a# Dbm gb7 F♯m7♭5")) == "C Bb C#m F#7 F#m7b5"
 }
 
+test "each of the 108 chords comes back from a line, as it's shown and as the box writes it" {
+  chord = Chord { root: each(0..12), quality: each(Quality.all) }
+  expect read_line(chord_name(chord)) == [chord] and read_line(write_line([chord])) == [chord]
+}
+
 test "any chords come back from their line, with any separators" (chords: List<Chord>) {
   gap = each(" ", ",", "|", " |, | ")
   line = write_line(chords)

@@ -54,15 +54,23 @@ pub fn Progression.set_chord(edit self, id: EntryId, chord: Chord) {
 // A chord that's still there keeps its id, so the playhead follows it as if it had been dragged.
 pub fn Progression.set_chords(edit self, chords: [Chord]) {
   require 1 <= chords.size <= most_chords
+  claim @chords() == chords and @chord_beats == old @chord_beats
+  claim if chords == old @chords() { identical(self, old self) }
 
-  if chords == @chords() { return }
-  var ids = List<EntryId?>.filled(chords.size, none)
-  for (from, to) in likely_moves(@chords(), chords) {
-    if ids[to] is none and not ids.has(@entries[from].id) { ids[to] = @entries[from].id }
+  // No chord is dropped while the same chord is added.
+  claim every was in old @entries {
+    @entries.has(was)
+      or every entry in @entries { entry.chord != was.chord or (old @entries).has(entry) }
   }
 
-  var entries = List<Entry>()
+  if chords == @chords() { return }
+  var ids = kept_ids(@entries, chords), entries = List<Entry>()
+  spec kept = ids
   for at, chord in chords {
+    invariant ids.size == chords.size and are_distinct(ids) and entries.size == at
+    invariant every i in 0..at { ids[i] == entries[i].id and entries[i].chord == chords[i] }
+    invariant every i, id in kept { id is none or ids[i] == id }
+
     id = ids[at] else unused_id(ids)
     ids[at] = id
     entries.push(Entry { id, chord })
@@ -71,9 +79,49 @@ pub fn Progression.set_chords(edit self, chords: [Chord]) {
   @entries = entries
 }
 
+// For each chord, the id of the entry that it used to be, or none if it's new.
+fn kept_ids(entries: [Entry], chords: [Chord]) -> List<EntryId?> {
+  claim result.size == chords.size and are_distinct(result)
+  claim every to, id in result {
+    id is none or any was in entries { id == was.id and was.chord == chords[to] }
+  }
+
+  claim every was in entries {
+    every to, chord in chords {
+      chord != was.chord or result[to] is not none or result.has(was.id)
+    }
+  }
+
+  var ids = List<EntryId?>.filled(chords.size, none)
+  moves = likely_moves(entries.map(entry => entry.chord), chords)
+  for done, (from, to) in moves {
+    invariant ids.size == chords.size and are_distinct(ids)
+    invariant every at, id in ids {
+      id is none or any was in entries { id == was.id and was.chord == chords[at] }
+    }
+
+    invariant every move in moves[..done] { ids[move.1] is not none or ids.has(entries[move.0].id) }
+
+    if ids[to] is none and not ids.has(entries[from].id) { ids[to] = entries[from].id }
+  }
+
+  ids
+}
+
+spec fn are_distinct(ids: [EntryId?]) -> Bool {
+  every i in 0..ids.size {
+    every j in 0..i { ids[i] is none or ids[i] != ids[j] }
+  }
+}
+
 // Each way that a chord could have got from one list to the other, with the likeliest first. That
 // tells its repeats apart: the unchanged ends come first, and then what moved in the most company.
 fn likely_moves(before: [Chord], after: [Chord]) -> List<(Size, Size)> {
+  claim every move in result { move.0 < before.size and after.get(move.1) == before[move.0] }
+  claim every from, chord in before {
+    every to, other in after { chord != other or result.has((from, to)) }
+  }
+
   var moves = List<(Size, Size)>()
   for from in 0..before.size {
     for to in 0..after.size {
@@ -89,6 +137,8 @@ fn likely_moves(before: [Chord], after: [Chord]) -> List<(Size, Size)> {
 }
 
 fn unused_id(ids: [EntryId?]) -> EntryId {
+  claim not ids.has(result)
+
   for id in 0..most_chords {
     if not ids.has(id) { return id }
   }

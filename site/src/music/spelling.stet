@@ -7,9 +7,9 @@ data Spelling { fifths: Int }
 
 fn Spelling.sharps(self) -> Int { (@fifths + 1).floor_div(7) }
 
-fn Spelling.name(self) -> Text {
+fn Spelling.name(self, flat: Str = "♭", sharp: Str = "♯") -> Text {
   letter = ["F", "C", "G", "D", "A", "E", "B"][(@fifths + 1).floor_mod(7)]
-  accidental = if @sharps() < 0 { "♭" } else { "♯" }
+  accidental = if @sharps() < 0 { flat } else { sharp }
   "{letter}{accidental.repeat(@sharps().abs())}"
 }
 
@@ -27,7 +27,7 @@ pub fn chord_name(chord: Chord) -> Text { "{pitch_name(chord, 0)}{chord.quality.
 
 // With b and # for flats and sharps, as a keyboard has them.
 pub fn plain_chord_name(chord: Chord) -> Text {
-  chord_name(chord).replace("♭", "b").replace("♯", "#")
+  "{root_spelling(chord).name(flat: "b", sharp: "#")}{chord.quality.plain_suffix()}"
 }
 
 // Such as "F♯".

@@ -171,8 +171,14 @@ pub fn reverse_diver(number: DiverNumber) {
 
 pub fn add_chord() { change(it => it.progression.add_chord()) }
 pub fn set_chord(id: EntryId, chord: Chord) { change(it => it.progression.set_chord(id, chord)) }
-pub fn set_chords(chords: [Chord]) { change(it => it.progression.set_chords(chords)) }
 pub fn move_chord(id: EntryId, to: Size) { change(it => it.progression.move(id, to)) }
 pub fn remove_chord(id: EntryId) { change(it => it.progression.remove(id)) }
 pub fn set_chord_beats(beats: ChordBeats) { change(it => it.progression.chord_beats = beats) }
 pub fn set_tempo(tempo: Tempo) { change(it => it.tempo = tempo, as_part_of: :tempo_changes) }
+
+// Fails if the line is refused.
+pub fn apply_line(line: Str) {
+  var typed = copy @piece
+  typed.apply_line(line)
+  change(it => it = copy typed)
+}

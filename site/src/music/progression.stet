@@ -95,11 +95,11 @@ fn kept_ids(entries: [Entry], chords: [Chord]) -> List<EntryId?> {
   var ids = List<EntryId?>.filled(chords.size, none)
   moves = likely_moves(entries.map(entry => entry.chord), chords)
   for done, (from, to) in moves {
-    invariant ids.size == chords.size and are_distinct(ids)
     invariant every at, id in ids {
       id is none or any was in entries { id == was.id and was.chord == chords[at] }
     }
 
+    // A move is only passed over if its place or its entry has been taken.
     invariant every move in moves[..done] { ids[move.1] is not none or ids.has(entries[move.0].id) }
 
     if ids[to] is none and not ids.has(entries[from].id) { ids[to] = entries[from].id }

@@ -91,6 +91,14 @@ These are claimed in site/src/shelf.stet and app.stet.
 - **Keeping one earlier piece never drops another,** and a piece is only left out if it's one of the scenes. That the page keeps yours whenever it's replaced is only tested, and so is reading the list back from storage.
 - **Removing one leaves the others, in order,** and only the two actions that ask first may remove any. That they wait for a yes is only tested.
 
+These are claimed in site/src/music and piece.stet, and the last in views/typing.stet.
+
+- **Every chord that the page can name is read back as the same chord,** whether it's spelled as it's shown or with b and #. The other spellings, and which words can't be read, are only tested.
+- **A line's words are accepted just when there are one to eight and each can be read,** and give their chords in order. A refusal has the right reason, and names the first word that can't be read. Splitting the line into words is only tested.
+- **Applying a line gives the piece just its chords,** and leaves the divers, the tempo and the chords' length. A refused line, or one with the same chords, leaves the piece exactly as it was. That the page then has nothing to undo is only tested.
+- **A line never drops a chord and adds the same one anew,** so a playing chord that's still there counts as moved. Which of its repeats is which is only tested.
+- **The box can't reach** the browser's storage or replace its address, except by applying a line. That only Enter and Apply do that is tested.
+
 These are claimed in site/src/recording, and the last in views/recording.stet.
 
 - **The most times that a piece can be recorded** is at least one, and is just as many as fit in five minutes.
@@ -125,7 +133,7 @@ Each earlier piece is read by itself. If one is refused, the page says so, its t
 - A MIDI file's tracks, markers, controllers and bytes, that a note is unbroken while its pitch lasts, and that no sliver is left at a chord. The tests read the file back, and compare it with the page's performance at every step. It hasn't been opened in a sequencer.
 - A WAV's samples, which are compared with the synth's and a plain sum of their echoes, and measured for notes, sides, peak and fade. The page's files are compared byte for byte with those.
 - That a recording shows its progress, can be cancelled, announces a failure and carries on in a hidden tab. test/recording.mjs tries those in the built page, where five minutes of WAV take about 6 seconds and 200 MB on a desktop. No real phone has been tried.
-- All that the page shows and does: the lists, the sea, the braid, From the start, drawing by pointer or by keys, undo, saving and links. test/score.mjs reads the braid and the chords' names back from a saved picture.
+- All that the page shows and does: the lists, the sea, the braid, From the start, the box for typing chords, drawing by pointer or by keys, undo, saving and links. test/score.mjs reads the braid and the chords' names back from a saved picture, and test/typing.mjs pastes a megabyte into the box and hears the chord that it applies.
 
 Several of these follow the first scene's performance, so retuning the school will change what they expect.
 

@@ -68,48 +68,52 @@ The brief leaves open just what a split is, so these are the page's answers.
 
 ### Proved
 
-These hold at every step of every piece, wherever the fish have swum. They're claimed of what the page calls: `Performance`, its `step`, its `tones` and what it has `held`, in site/src/performance.stet. No other method may change who has which place.
+The sea moves in steps, 30 a second. These rules hold at every step of every piece, wherever the fish have swum. They're claimed in site/src/performance.stet, and nothing but a step may change who has which place in the chord.
 
 - **Every fish counts toward exactly one group.** Each group has one voice, whose size is the number of its fish, and the sizes add up to 144. The school begins as one group.
 - **The clusters are the chains of close neighbors,** found afresh at each step. Fish in one cluster are always in one group.
 - **A split earns a voice only after a full beat.** No fish in a new voice has shared a cluster with a fish outside it at any step of the last beat, even if the tempo has changed.
-- **It doesn't wait longer than that,** unless its group has, within that beat, swum with fish that are now in another. Even then, fish that have met no others for a beat either have a group to themselves, or are the largest part of the old one.
+- **A clean split waits no longer than that.** If some fish of one group have met no others for a beat, they get a group of their own, unless they're the largest part of the old one. The wait can be longer for fish that have swum with another group's in that beat.
 - **A group only ends when its main body meets another's,** and a fish only changes to a group that's already there by meeting it.
-- **Every voice is given a note of the current chord,** whether it's new or old. The largest group is given the root, and no other is. Up to seven voices never share a pitch.
+- **Every voice is given a note of the current chord,** whether it's new or old. The largest group is given the root, and no other group is. Up to seven groups never share a pitch, though a held voice may share one with them.
 - **No note of the chord is unsung while two groups sing another,** at the end of any step.
-- **The root stays where it is in a tie.** Any other voice keeps its place in the chord, unless it takes the root, moves into the first seven places, or leaves a note that an earlier place still sings for the lowest place of one that no unmoved voice does.
+- **The root stays where it is in a tie.** Any other voice changes its place for only three reasons: to take the root, to move into the first seven places, or to leave a doubled note for one that would be unsung.
 - **A voice whose group has ended is held until it's a beat old,** and no longer. It keeps its last size, side and place, and is given the current chord's note for that place.
-- **Rearranging the chords never cuts off the one that's playing.** If it's still in the piece that the performance is next given, it keeps its beat, plays to its end and leads to the chord that's now after it.
+- **Rearranging the chords never cuts off the one that's playing.** If it's still in the piece, it keeps its beat, plays to its end and leads to the chord that's now after it. That it's still known as the same chord after a drag, Add chord or Remove chord is only tested.
 
 These are claimed in site/src/audio.
 
 - **The synth is told just those voices,** held ones included, with their notes and sizes, and the playhead's beat. Each gets a singer that aims at its note, and a new singer starts right on it.
-- Working out the voices' notes, passing them to the singers and making the samples never panic.
+- Working out the voices' notes, passing them to the singers and making the synth's samples never panic.
 
-These are claimed in site/src/shelf.stet and app.stet.
+These are claimed in site/src/shelf.stet.
 
-- **Keeping one earlier piece never drops another,** and a piece is only left out if it's one of the scenes. That the page keeps yours whenever it's replaced is only tested, and so is reading the list back from storage.
-- **Removing one leaves the others, in order,** and only the two actions that ask first may remove any. That they wait for a yes is only tested.
+- **Adding a piece to the earlier pieces never drops another,** and it's only left out if it's one of the scenes.
+- **Removing one leaves the others, in order.**
+
+That your work is safe isn't proved. It's only tested that the page adds your piece when it's replaced, saves the list and reads it back, and drops nothing without your yes. REVIEWS.md has two ways in which a piece can still be lost.
 
 These are claimed in site/src/music and piece.stet, and the last in views/typing.stet.
 
 - **Every chord that the page can name is read back as the same chord,** whether it's spelled as it's shown or with b and #. The other spellings, and which words can't be read, are only tested.
 - **A line's words are accepted just when there are one to eight and each can be read,** and give their chords in order. A refusal has the right reason, and names the first word that can't be read. Splitting the line into words is only tested.
 - **Applying a line gives the piece just its chords,** and leaves the divers, the tempo and the chords' length. A refused line, or one with the same chords, leaves the piece exactly as it was. That the page then has nothing to undo is only tested.
-- **A line never drops a chord and adds the same one anew,** so a playing chord that's still there counts as moved. Which of its repeats is which is only tested.
+- **A playing chord plays on if the line has it at least as many times as the piece did.** If the line has fewer, the playing one may be the one that's dropped. Which repeat is which is only tested.
 - **The box can't reach** the browser's storage or replace its address, except by applying a line. That only Enter and Apply do that is tested.
 
 These are claimed in site/src/recording, and the last in views/recording.stet.
 
 - **The most times that a piece can be recorded** is at least one, and is just as many as fit in five minutes.
-- **A recording begins as the page's performance does, and takes the page's own step** with the piece that was confirmed. At each step it has the voices that the page's synth would be told of, held ones included. A step's changes are recorded on time, or early by less than a step.
+- **A recording's sea moves just as the page's does from the start.** At each step it has the voices that the page's synth would be told of, held ones included.
 - **At each step, each of the fifteen MIDI parts gains just the note that's sung from its place,** and any later place is noticed.
-- **Every MIDI note belongs to every chord that it sounds under,** and ends with the last chord at the latest. These two are about the notes as they're written down. Turning them into the file's bytes is only tested.
+- **Every MIDI note belongs to every chord that it sounds under,** and ends with the last chord at the latest.
 - **Making a recording can't reach** the browser's storage or replace its address, which is where the piece is, and can't restart or pause the performance.
+
+The files themselves are only tested: that they're of the piece that you confirmed, that their notes start and end at the page's times, a MIDI file's bytes, and all of a WAV's sound.
 
 ### Where the proofs stop
 
-They take these from the code, and tests hold each to an answer that was worked out by hand.
+The proofs take these from the code, and tests hold each to an answer that was worked out by hand.
 
 - How close two fish have to be to count as neighbors.
 - How many steps make a beat, and that the page takes 30 steps a second.

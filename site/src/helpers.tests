@@ -29,6 +29,13 @@ pub fn pick_scene(tab: BrowserTab, title: Str) {
   tab.click(css(".scene", showing: title))
 }
 
+pub fn apply(tab: BrowserTab, line: Str) {
+  tab.click("Type chords")
+  tab.type("Line of chords", line)
+  tab.click("Apply")
+  expect not tab.is_visible("Line of chords")
+}
+
 pub fn copied_link(tab: BrowserTab) -> Text {
   tab.click("Copy a link to this piece")
   copied = tab.copied() else panic("a link was copied")

@@ -1,7 +1,7 @@
 import json
 import random
 import test_tabs { BrowserTab, css, role, wait }
-import ../helpers { chord_names, diver_numbers, open_page, pick_scene }
+import ../helpers { apply, chord_names, diver_numbers, open_page, pick_scene }
 
 with test_tabs
 
@@ -274,4 +274,38 @@ test "a piece that can't be read is announced until it's removed" {
     expect tab.screen().contains("couldn't be read") == is_announced
     expect earlier_tempos(tab) == [81, 83]
   }
+}
+
+fn earlier_chords(tab: BrowserTab) -> List<Text> {
+  tab.click("Scenes")
+  listed = tab.texts(css(".earlier b"))
+  tab.press("escape")
+  listed
+}
+
+fn remove_earlier(tab: BrowserTab, description: Str) {
+  for target in ["Scenes", "Remove {description}", "Remove"] { tab.click(target) }
+}
+
+test "a piece is kept again when Undo or Redo brings back another" {
+  set_time_limit(2m)
+  button = each("Undo", "Redo")
+  tab = open_page()
+  apply(tab, "Em A7")
+  pick_scene(tab, "Slow Tide")
+  if button == "Undo" { pick_scene(tab, "Em A7") } else { tab.click("Undo") }
+  remove_earlier(tab, "Em A7, with 2 divers at 66 bpm")
+  tab.click(button)
+  tab.reload()
+  expect chord_names(tab) == ["Fmaj7", "Cadd9"] and earlier_chords(tab) == ["Em A7"]
+}
+
+test "undoing and redoing ordinary edits adds nothing to Scenes" {
+  tab = open_page()
+  apply(tab, "Em A7")
+  tab.type("Tempo", "91")
+  for button in ["Undo", "Undo", "Redo"] { tab.click(button) }
+  tab.reload()
+  expect chord_names(tab) == ["Em", "A7"] and tab.value("Tempo") == "66"
+  expect earlier_chords(tab).is_empty()
 }

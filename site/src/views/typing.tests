@@ -1,5 +1,5 @@
 import test_tabs { BrowserTab, becomes_true, css, open_blank_tab, wait }
-import ../helpers { chord_names, diver_numbers, open_page, pick_scene }
+import ../helpers { apply, chord_names, diver_numbers, open_page, pick_scene }
 import ../link
 import ../recording/helpers as files { MidiNote, read_midi }
 import ../scenes { Scene }
@@ -23,13 +23,6 @@ fn open_scene(title: Str) -> BrowserTab {
   tab.reload()
   tab.set_frame_rate(5)
   paused_at_start(tab)
-}
-
-fn apply(tab: BrowserTab, line: Str) {
-  tab.click("Type chords")
-  tab.type(field, line)
-  tab.click("Apply")
-  expect not tab.is_visible(field)
 }
 
 fn offered_line(tab: BrowserTab) -> Text {

@@ -309,3 +309,79 @@ test "undoing and redoing ordinary edits adds nothing to Scenes" {
   expect chord_names(tab) == ["Em", "A7"] and tab.value("Tempo") == "66"
   expect earlier_chords(tab).is_empty()
 }
+
+fn saved_in(tab: BrowserTab) -> Piece {
+  text = tab.stored(:local, "piece") else return Scene.first_light.piece()
+  json.try_decode<Piece>(text) else panic("the page saves what it can read")
+}
+
+fn listed_in(tab: BrowserTab) -> List<Piece> {
+  text = tab.stored(:local, "shelf") else return []
+  (read_shelf(text) else panic("the page saves what it can read")).pieces
+}
+
+// For each step that could be undone or redone, whether it was the opening of another piece.
+data Openings { undos: List<Bool> = [], redos: List<Bool> = [] }
+
+// Makes a move at random, and returns whether that put another piece in the saved one's place.
+fn move_at_random(tab: BrowserTab, edit openings: Openings, edit chance: random.Rng) -> Bool {
+  (before, is_shared) = (saved_in(tab), tab.address().contains("piece"))
+  roll = chance.below(10)
+  if roll < 4 and openings.undos.pop() is some(is_opening) {
+    tab.click("Undo")
+    openings.redos.push(is_opening)
+    return is_opening
+  }
+
+  if roll < 6 and openings.redos.pop() is some(is_opening) {
+    tab.click("Redo")
+    openings.undos.push(is_opening)
+    return is_opening
+  }
+
+  if roll == 6 and not is_shared {
+    var sent = Scene.carousel.piece()
+    sent.tempo = 80 + chance.below(20)
+    tab.visit("/#{link.fragment_for(sent)}")
+    openings = Openings {}
+    return false
+  }
+
+  is_opening = chance.below(2) == 0
+  if is_opening {
+    // This opens First Light, or the oldest of the earlier pieces.
+    tab.click("Scenes")
+    keys = if listed_in(tab).is_empty() or roll % 2 == 0 {
+      ["home", "enter"].list()
+    } else {
+      ["end", "up", "enter"]
+    }
+
+    for key in keys { tab.press(key) }
+  } else {
+    tab.click("Reverse diver 1")
+  }
+
+  if saved_in(tab) == before { return false }
+  if is_shared { openings.undos.push(true) }
+  openings.undos.push(is_opening)
+  openings.redos.clear()
+  is_opening or is_shared
+}
+
+test "Scenes gains the saved piece just when another takes its place, however that comes" {
+  set_time_limit(3m)
+  tab = open_page()
+  tab.click("Pause")
+  var chance = random.new(each(0..4)), openings = Openings {}
+  for _ in 0..30 {
+    // As far as this tab can tell, another has removed them all.
+    if chance.below(2) == 0 { tab.store(:local, "shelf", none) }
+    (before, listed) = (saved_in(tab), listed_in(tab))
+    is_replaced = move_at_random(tab, edit openings, edit chance)
+    wait(200ms)
+    can_be_opened = listed.has(before) or Scene.all.any(scene => scene.piece() == before)
+    expect listed_in(tab)
+      == if is_replaced and not can_be_opened { [before] + listed } else { listed }
+  }
+}

@@ -47,7 +47,12 @@ fn report_unreadable(what: Str) {
   toasts.show("{what} couldn't be read.", kind: :error, duration: 0s)
 }
 
-var history = undo.History<Piece>.new(max_steps: 200)
+// An edit keeps the number, and opening another piece changes it. That's how Undo and Redo know
+// whether they're bringing back another piece.
+data Draft { piece: Piece, number: Int }
+
+var draft_number = 0
+var history = undo.History<Draft>.new(max_steps: 200)
 
 // Small changes of one kind that come in a row are undone together.
 type Burst = nudges(DiverNumber) | tempo_changes
@@ -56,22 +61,30 @@ var burst: Burst? = none
 pub live can_undo = @history.can_undo()
 pub live can_redo = @history.can_redo()
 
-fn change(make_change: fn(edit Piece), as_part_of: Burst? = none) {
+fn change(make_change: fn(edit Piece), as_part_of: Burst? = none, is_opening: Bool = false) {
   var changed = copy @piece
   make_change(edit changed)
   if changed == @piece { return }
-  if @shared is not none { adopt_shared() }
-  if as_part_of is none or as_part_of != @burst { @history.record(@piece) }
+  var before = own_draft()
+  if @shared is some(shared) {
+    // The person's own piece goes in the history, so that Undo can still reach it.
+    @history.record(before)
+    before = Draft { piece: shared, number: before.number + 1 }
+    router.replace("#")
+  }
+
+  if as_part_of is none or as_part_of != @burst { @history.record(before) }
   @burst = as_part_of
-  @saved.set(changed)
+  go_to(Draft { piece: changed, number: before.number + Int(is_opening) })
 }
 
-// The person's own piece goes in the history, so that Undo can still reach it.
-fn adopt_shared() {
-  shelve_own_piece()
-  @history.record(@saved.value)
-  @saved.set(@piece)
-  router.replace("#")
+fn own_draft() -> Draft { Draft { piece: @saved.value, number: @draft_number } }
+
+// Every change to the person's own piece comes through here.
+fn go_to(draft: Draft) {
+  if draft.number != @draft_number { shelve_own_piece() }
+  @draft_number = draft.number
+  @saved.set(draft.piece)
 }
 
 fn shelve_own_piece() {
@@ -82,15 +95,15 @@ fn shelve_own_piece() {
 }
 
 pub fn undo_change() {
-  var earlier = copy @piece
+  var earlier = own_draft()
   @burst = none
-  if @history.undo(edit earlier) { @saved.set(earlier) }
+  if @history.undo(edit earlier) { go_to(earlier) }
 }
 
 pub fn redo_change() {
-  var later = copy @piece
+  var later = own_draft()
   @burst = none
-  if @history.redo(edit later) { @saved.set(later) }
+  if @history.redo(edit later) { go_to(later) }
 }
 
 pub fn forget_history() {
@@ -98,10 +111,7 @@ pub fn forget_history() {
   @burst = none
 }
 
-pub fn open(other: Piece) {
-  shelve_own_piece()
-  change(it => it = other)
-}
+pub fn open(other: Piece) { change(it => it = other, is_opening: true) }
 
 pub action ask_to_remove(earlier: Piece, description: Text) {
   skip if running

@@ -77,6 +77,12 @@ async function open(send, address, setUps) {
     set: (name, value) => until(`set ${name} to ${value}`, () => run(set, name, value), true),
     texts: selector => run(texts, selector),
     swim: seconds => run(seconds => window.swim(seconds), seconds),
+    async reload() {
+      await run(() => { window.isLeaving = true })
+      await send("Page.reload", {}, sessionId)
+      const isBack = () => run(() => !window.isLeaving && !!document.querySelector(".chord"))
+      await until("reloaded", () => isBack().catch(() => false), true)
+    },
     openAnother: () => open(send, address, []),
     hide: () => send("Target.createTarget", { url: "about:blank" }),
     show: () => send("Target.activateTarget", { targetId }),

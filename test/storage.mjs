@@ -1,0 +1,105 @@
+#!/usr/bin/env node
+// A page test's full storage refuses every save, but a browser's takes one that's no larger than
+// what it replaces. This fills the real thing, and sees that no saved piece is lost.
+import assert from "node:assert/strict"
+import { until, withPage } from "./browser.mjs"
+
+// A set-up for the page.
+function addTools() {
+  // Fills the site's storage, but for so many characters.
+  window.leaveRoom = room => {
+    let [fits, tooLong] = [0, 8_000_000]
+    while (tooLong - fits > 1) {
+      const size = (fits + tooLong) >> 1
+      try {
+        localStorage.setItem("filler", "x".repeat(size))
+        fits = size
+      } catch {
+        tooLong = size
+      }
+    }
+    localStorage.setItem("filler", "x".repeat(Math.max(0, fits - room)))
+  }
+
+  // Opens a link to a piece with one chord and no divers.
+  window.openLink = (root, quality) => {
+    const progression = { entries: [{ id: 0, chord: { root, quality } }], chord_beats: 8 }
+    const text = btoa(JSON.stringify({ divers: [], progression, tempo: 60 }))
+    location.hash = `piece=${text.replaceAll("=", "")}`
+  }
+}
+
+const shows = (page, chords, tempo, divers) => until(
+  `${chords} is playing at ${tempo}`,
+  () => Promise.all([".chord", ".tempo span", ".divers .buoy"].map(page.texts))
+    .then(([names, [bpm], buoys]) => [names.join(" "), bpm, buoys.length]),
+  [chords, `${tempo} bpm`, divers],
+)
+
+async function openScene(page, title) {
+  for (const name of ["Scenes", title]) await page.press(name)
+}
+
+async function composeAndFill(page) {
+  await page.press("Type chords")
+  await page.set("Line of chords", "Em A7")
+  await page.press("Apply")
+  await page.set("Tempo", 91)
+  await shows(page, "Em A7", 91, 2)
+  await page.run(() => leaveRoom(0))
+}
+
+for (const chords of ["C Am F G", "D"]) {
+  for (const isFreed of [false, true]) {
+    await withPage({ setUps: [addTools] }, async page => {
+      const isWarned = async () => /isn't being saved/.test(await page.texts("[role=alert]"))
+      await composeAndFill(page)
+      if (chords === "D") await page.run(() => openLink(2, "major"))
+      else await openScene(page, "Still Water")
+      await shows(page, chords, 60, 0)
+      await page.set("Tempo", 70)
+      await shows(page, chords, 70, 0)
+      assert.equal(await page.run(() => JSON.parse(localStorage.piece).tempo), 91)
+      await until("the page says that this one isn't being saved", isWarned, true)
+      if (!isFreed) {
+        await page.reload()
+        return shows(page, "Em A7", 91, 2)
+      }
+
+      await page.run(() => localStorage.removeItem("filler"))
+      await page.set("Tempo", 72)
+      await until("the warning goes", isWarned, false)
+      await page.reload()
+      await shows(page, chords, 72, 0)
+      await page.press("Scenes")
+      const earlier = () => page.texts(".earlier :is(b, small)")
+      await until("it's listed once", earlier, ["Em A7", "Yours, with 2 divers at 91 bpm"])
+    })
+  }
+}
+
+function refuseStorage() {
+  Object.defineProperty(window, "localStorage", {
+    get() { throw new DOMException("Access is denied.", "SecurityError") },
+  })
+}
+
+await withPage({ setUps: [refuseStorage] }, async page => {
+  for (const [title, chords, tempo, divers] of [
+    ["Slow Tide", "Fmaj7 Cadd9", 54, 1],
+    ["Carousel", "C6 E7 Am7 Fmaj7 Dm7 G7", 76, 3],
+    ["Night Dive", "Cm7 A♭maj7 E♭add9 B♭sus4 Gm", 58, 4],
+    ["Still Water", "C Am F G", 60, 0],
+    ["First Light", "Dadd9 Bm7 Gmaj7 Asus4", 66, 2],
+  ]) {
+    await openScene(page, title)
+    await shows(page, chords, tempo, divers)
+    await page.set("Tempo", 91)
+    await shows(page, chords, 91, divers)
+  }
+
+  for (const name of ["Undo", "Undo"]) await page.press(name)
+  await shows(page, "C Am F G", 91, 0)
+  await openScene(page, "Fmaj7 Cadd9")
+  await shows(page, "Fmaj7 Cadd9", 91, 1)
+})

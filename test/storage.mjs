@@ -103,3 +103,100 @@ await withPage({ setUps: [refuseStorage] }, async page => {
   await openScene(page, "Fmaj7 Cadd9")
   await shows(page, "Fmaj7 Cadd9", 91, 1)
 })
+
+// This runs in the page. It makes moves at random while the room comes and goes, and returns what
+// was stored and shown after each.
+async function wander(seed, count) {
+  const below = limit => (seed = (seed * 48271) % 2147483647) % limit
+  const all = selector => [...document.querySelectorAll(selector)]
+  const settle = () => new Promise(resolve => setTimeout(resolve, 5))
+  async function click(element) {
+    element?.click()
+    await settle()
+  }
+
+  async function openFromMenu(pick) {
+    await click(all(".scenes")[0])
+    await click(pick(all(".scene")))
+  }
+
+  function setTempo(tempo) {
+    const slider = all("[aria-label=Tempo]")[0]
+    slider.value = tempo
+    slider.dispatchEvent(new Event("input", { bubbles: true }))
+  }
+
+  const moves = {
+    open: () => openFromMenu(items => items[below(items.length)]),
+    link: () => openLink(below(12), ["seventh", "minor", "sixth"][below(3)]),
+    tempo: () => setTempo(77 + below(23)),
+    grow: () => click(all(".divers > header button")[0]),
+    shrink: () => click(all("[aria-label^='Remove diver']")[0]),
+    undo: () => click(all("[aria-label=Undo]")[0]),
+    redo: () => click(all("[aria-label=Redo]")[0]),
+    room: () => leaveRoom([0, 0, 200, 900, 2500][below(5)]),
+  }
+
+  const log = []
+  async function note(move) {
+    await settle()
+    log.push({
+      move,
+      piece: localStorage.piece,
+      shelf: JSON.parse(localStorage.shelf ?? "{}").pieces?.map(it => JSON.stringify(it)) ?? [],
+      chords: all(".chord").map(it => it.textContent).join(" "),
+      tempo: Number(all("[aria-label=Tempo]")[0].value),
+      divers: all(".divers li").length,
+      isShared: location.hash.includes("piece"),
+      isWarned: all("[role=alert]").some(it => it.textContent.includes("saved")),
+    })
+  }
+
+  for (const scene of [4, 3, 2, 1, 0]) {
+    await openFromMenu(items => items[scene])
+    await note("scene")
+  }
+
+  const choices = [...Object.keys(moves), "open", "tempo", "undo"]
+  for (let i = 0; i < count; i++) {
+    const move = choices[below(choices.length)]
+    await moves[move]()
+    await note(move)
+  }
+
+  localStorage.removeItem("filler")
+  setTempo(41)
+  await note("tempo")
+  await click(all(".scenes")[0])
+  return { log, listed: all(".earlier").length }
+}
+
+for (const seed of [11, 222, 3333]) {
+  await withPage({ setUps: [addTools] }, async page => {
+    await page.press("Pause")
+    const { log, listed } = await page.run(wander, seed, 200)
+    const scenes = log.slice(0, 5).map(it => it.piece)
+
+    // No edit here changes the chords, so they show which piece it is.
+    const chordsOf = piece => log.find(it => it.piece === piece).chords
+    for (let i = 5; i < log.length; i++) {
+      const [before, after] = [log[i - 1], log[i]]
+      const what = `seed ${seed}, move ${i} (${after.move})`
+      const isRewritten = !["open", "link", "room"].includes(after.move) && !before.isShared
+        && [before, after].every(it => it.chords === chordsOf(before.piece))
+      const isSafe = [after.piece, ...after.shelf, ...scenes].includes(before.piece)
+      assert.ok(isSafe || isRewritten, `${what} lost the saved piece`)
+      assert.ok(before.shelf.every(it => after.shelf.includes(it)), `${what} lost an earlier piece`)
+
+      const { tempo, divers } = JSON.parse(after.piece)
+      const isSaved = chordsOf(after.piece) === after.chords
+        && tempo === after.tempo && divers.length === after.divers
+      assert.ok(isSaved || after.isShared || after.isWarned, `${what} wasn't saved, or said not to be`)
+    }
+
+    assert.ok(log.some(it => it.isWarned), "the room ran out")
+    const { isWarned, shelf } = log.at(-1)
+    assert.deepEqual([isWarned, shelf.length], [false, listed], "with room, a change saves it all")
+    assert.equal(new Set(shelf).size, listed)
+  })
+}

@@ -40,6 +40,10 @@ The brief leaves open just what a split is, so these are the page's answers.
 - If the playing chord is itself removed, the next takes over from the same beat. If it was the last, the chords begin again at the next step. Undo then puts the chord back without returning to it, since another is now playing.
 - The score has a line for each time through the chords. If the playing chord's place in the row changes, the braid carries on under it on a new line, so a saved score has the chords in the order that they were sung.
 - **An earlier piece stays until you remove it,** and confirm that. Undo doesn't bring it back. Removing it leaves the piece that's playing alone, so if they're the same, it's kept again when something replaces it. That includes Undo or Redo bringing back another piece, while undoing an ordinary edit adds nothing to Scenes. Pieces that can't be read are announced at each visit until they're removed too, by the last item under Scenes.
+- **A saved piece is never lost to a scene, a link or an earlier piece,** nor to undoing or redoing their opening. If there's no room to keep it under Scenes, it stays saved as it was, and a reload returns to it. The other piece opens and can be changed, and the page says that it isn't being saved.
+  - Once there's room, the next change saves both, and any other piece that was replaced meanwhile. Until then those are listed under Scenes, and the page warns that a reload would lose them.
+  - Going back to the saved piece, by Undo or from Scenes, takes no room. Removing it from Scenes lets the other be saved in its place.
+  - If a piece's last changes couldn't be saved, it's kept both with and without them.
 - Earlier pieces have no names. The score and Undo last only as long as the tab, and a scene or a link begins a new score.
 - **From the start** begins a new performance and a new score, just as the piece's link would. It leaves the piece, Undo, the earlier pieces, Pause and Mute as they are.
 
@@ -91,7 +95,7 @@ These are claimed in site/src/shelf.stet.
 - **Adding a piece to the earlier pieces never drops another,** and it's only left out if it's one of the scenes.
 - **Removing one leaves the others, in order.**
 
-That your work is safe isn't proved. It's only tested that the page adds your piece when it's replaced, saves the list and reads it back, and drops nothing without your yes. REVIEWS.md has one way in which a piece can still be lost, when storage is full.
+That your work is safe isn't proved. It's only tested that the page adds your piece when it's replaced, saves the list and reads it back, and drops nothing without your yes. test/storage.mjs tries that at random in Chromium's own storage, as the room in it comes and goes.
 
 These are claimed in site/src/music and piece.stet, and the last in views/typing.stet.
 

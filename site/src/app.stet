@@ -11,6 +11,7 @@ import ./views/score { Score }
 import ./views/sea { Sea }
 import ./views/top_bar { TopBar }
 import ./views/typing { TypingDialog }
+import ./views/unsaved { UnsavedWarning }
 import ./views/voices { Voices }
 
 const config = site.Config { wasm: ["site/src/recording/wav"] }
@@ -25,6 +26,7 @@ view Page() {
     <Sea/>
     <aside><Divers/><Voices/></aside>
     <Score/>
+    <UnsavedWarning/>
     <Help/>
     <RecordingDialog/>
     <TypingDialog/>

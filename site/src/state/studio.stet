@@ -1,4 +1,5 @@
 // The piece that's being composed, and every way to change it.
+import json
 import router
 import storage
 import extra/undo
@@ -15,18 +16,43 @@ import ../sea/vector { Vector }
 import ../shelf { Shelf, read_shelf }
 
 // Undo would erase another tab's work, so the history starts again whenever that saves.
-live saved = storage.slot("piece", Scene.first_light.piece(), on.outside_change: forget_history())
+live saved = storage.slot(
+  "piece",
+  Scene.first_light.piece(),
+  shows_notice: false,
+  on.outside_change: forget_history(),
+)
 
 // A piece from a link is only played, and doesn't replace the saved one until it's changed.
 pub live shared = link.piece_in(router.fragment())
 
-pub live piece = @shared else @saved.value
+// The person's own piece, while there's no room for both it and the saved one that it has replaced.
+var unsaved: Piece? = none
+
+live own_piece = @unsaved else @saved.value
+pub live piece = @shared else @own_piece
 
 // Undo doesn't outlast its tab, so a piece goes here before another takes its place.
-live shelf = storage.slot("shelf", Shelf(), from_text: read_shelf)
+live shelf = storage.slot("shelf", Shelf(), from_text: read_shelf, shows_notice: false)
 
-pub live earlier_pieces = @shelf.value.pieces
+// Those that are waiting for room on the shelf. The latest comes first.
+var unshelved: List<Piece> = []
+
+pub live earlier_pieces = @unshelved + @shelf.value.pieces.filter(it => not @unshelved.has(it))
 pub live unreadable_count = @shelf.value.unreadable.size
+
+// What a reload would lose.
+pub type Unsaved = whole_piece | changes | earlier_pieces
+
+pub live at_risk: Unsaved? = if @unsaved is not none {
+  :whole_piece
+} else if @saved.has_failed {
+  :changes
+} else if not @unshelved.is_empty() {
+  :earlier_pieces
+} else {
+  none
+}
 
 task report_saved_piece {
   run while @saved.is_unreadable
@@ -51,7 +77,7 @@ fn report_unreadable(what: Str) {
 // whether they're bringing back another piece.
 data Draft { piece: Piece, number: Int }
 
-var draft_number = 0
+pub var draft_number = 0
 var history = undo.History<Draft>.new(max_steps: 200)
 
 // Small changes of one kind that come in a row are undone together.
@@ -78,20 +104,58 @@ fn change(make_change: fn(edit Piece), as_part_of: Burst? = none, is_opening: Bo
   go_to(Draft { piece: changed, number: before.number + Int(is_opening) })
 }
 
-fn own_draft() -> Draft { Draft { piece: @saved.value, number: @draft_number } }
+fn own_draft() -> Draft { Draft { piece: @own_piece, number: @draft_number } }
 
 // Every change to the person's own piece comes through here.
 fn go_to(draft: Draft) {
-  if draft.number != @draft_number { shelve_own_piece() }
+  is_another = draft.number != @draft_number
   @draft_number = draft.number
-  @saved.set(draft.piece)
+  displaced = if is_another or @unsaved is not none { read_stored_piece() } else { none }
+  if displaced is some(stored) { set_aside(stored) }
+  if is_another { set_aside(@own_piece) }
+  shelve_if_there_is_room()
+
+  // Going back to the stored piece takes no room.
+  if is_another and displaced == draft.piece { @unshelved.retain(it => it != draft.piece) }
+  must_wait = displaced is some(stored) and @unshelved.has(stored)
+  if not must_wait { @saved.set(draft.piece) }
+  is_still_there = must_wait or (displaced is not none and @saved.has_failed)
+  @unsaved = if is_still_there { draft.piece } else { none }
 }
 
-fn shelve_own_piece() {
-  own = copy @saved.value
-  if @shelf.change(it => it.add(own)) and not @shelf.has_failed {
+// A slot keeps a value that it couldn't save, and then ignores other tabs. So to know what's safe,
+// these two read what's really stored.
+fn read_stored_piece() -> Piece? { json.try_decode<Piece>(try Storage.get(:local, "piece")) }
+
+fn read_stored_shelf() -> Shelf {
+  read_shelf(Storage.get(:local, "shelf") else "") else Shelf()
+}
+
+fn set_aside(replaced: Piece) {
+  if not @unshelved.has(replaced) { @unshelved.insert(0, replaced) }
+}
+
+fn shelve_if_there_is_room() {
+  if @unshelved.is_empty() { return }
+  before = read_stored_shelf()
+  var after = copy before, added = List<Piece>()
+  for waiting in reverse @unshelved {
+    if after.add(waiting) { added.insert(0, waiting) }
+  }
+
+  @unshelved = added
+  if not added.is_empty() and save_shelf(before, after) {
+    @unshelved.clear()
     toasts.show("The piece that you were composing is kept under Scenes.")
   }
+}
+
+// Returns false, and leaves the shelf as it was, if that can't be saved.
+fn save_shelf(before: Shelf, after: Shelf) -> Bool {
+  @shelf.set(after)
+  if not @shelf.has_failed { return true }
+  @shelf.set(before)
+  false
 }
 
 pub fn undo_change() {
@@ -116,16 +180,28 @@ pub fn open(other: Piece) { change(it => it = other, is_opening: true) }
 pub action ask_to_remove(earlier: Piece, description: Text) {
   skip if running
 
-  if await confirm_removal("Remove this earlier piece?", description) {
-    @shelf.change(it => it.remove(earlier))
-  }
+  if not await confirm_removal("Remove this earlier piece?", description) { return }
+  @unshelved.retain(it => it != earlier)
+  remove_from_shelf(it => it.remove(earlier))
+
+  // If that was the stored piece, there's nothing left to wait for.
+  if read_stored_piece() == earlier and @unsaved.take() is some(next) { @saved.set(next) }
 }
 
 pub action ask_to_remove_unreadable(description: Text) {
   skip if running
 
   if await confirm_removal("Remove what couldn't be read?", description) {
-    @shelf.change(it => it.remove_unreadable())
+    remove_from_shelf(it => it.remove_unreadable())
+  }
+}
+
+fn remove_from_shelf(remove: fn(edit Shelf)) {
+  before = read_stored_shelf()
+  var after = copy before
+  remove(edit after)
+  if after != before and not save_shelf(before, after) {
+    toasts.show("This browser wouldn't remove that.", kind: :error)
   }
 }
 

@@ -385,3 +385,96 @@ test "Scenes gains the saved piece just when another takes its place, however th
       == if is_replaced and not can_be_opened { [before] + listed } else { listed }
   }
 }
+
+const not_saved =
+  "This piece isn't being saved, since there's no room for it beside your earlier work."
+
+// Em A7 is saved at 91, and Still Water plays at 70 with no room for the two.
+fn open_with_no_room() -> BrowserTab {
+  tab = open_page()
+  apply(tab, "Em A7")
+  tab.type("Tempo", "91")
+  tab.set_storage_full(true)
+  pick_scene(tab, "Still Water")
+  tab.type("Tempo", "70")
+  expect tab.is_visible(not_saved) and earlier_tempos(tab) == [91]
+  tab
+}
+
+test "once there's room, the next change saves every piece that was replaced meanwhile" {
+  tab = open_with_no_room()
+  pick_scene(tab, "Slow Tide")
+  tab.set_storage_full(false)
+  tab.type("Tempo", "72")
+  wait(1s)
+  expect tab.count(role(:alert)) == 0
+  tab.reload()
+  expect chord_names(tab) == ["Fmaj7", "Cadd9"] and tab.value("Tempo") == "72"
+  expect earlier_tempos(tab) == [70, 91]
+}
+
+test "with no room, undoing a scene goes back to the saved piece, and ends the warning" {
+  tab = open_with_no_room()
+  for _ in 0..2 { tab.click("Undo") }
+  wait(1s)
+  expect chord_names(tab) == ["Em", "A7"] and earlier_tempos(tab).is_empty()
+  expect tab.count(role(:alert)) == 0
+  tab.click("Redo")
+  expect tab.is_visible(not_saved) and saved_in(tab).tempo == 91
+}
+
+test "a piece that's listed under Scenes but isn't saved is announced" {
+  tab = open_with_no_room()
+  pick_scene(tab, "Em A7")
+  wait(1s)
+  expect earlier_tempos(tab) == [70] and not tab.is_visible(not_saved)
+  expect tab.has_text(role(:alert), "no room to save every piece under Scenes")
+}
+
+test "a saved piece that's removed while it waits for room stays removed" {
+  tab = open_with_no_room()
+  remove_earlier(tab, "Em A7, with 2 divers at 91 bpm")
+  tab.set_storage_full(false)
+  tab.type("Tempo", "72")
+  tab.reload()
+  expect tab.value("Tempo") == "72" and earlier_tempos(tab).is_empty()
+}
+
+test "what another tab saves while this one has no room is kept too" {
+  set_time_limit(2m)
+  tab = open_with_no_room()
+  tab.set_storage_full(false)
+  other = open_page()
+  pick_scene(other, "Slow Tide")
+  other.type("Tempo", "80")
+  wait(200ms)
+  expect tab.value("Tempo") == "70" and earlier_tempos(tab) == [91]
+  tab.type("Tempo", "72")
+  wait(200ms)
+  expect other.value("Tempo") == "72" and earlier_tempos(other) == [80, 91]
+}
+
+test "a piece that a tab hasn't heard of isn't lost to its scene" {
+  tab = open_page()
+  tab.type("Tempo", "91")
+  tab.store(:local, "piece", stored_piece(92), is_heard: false)
+  pick_scene(tab, "Slow Tide")
+  expect earlier_tempos(tab) == [91, 92]
+}
+
+test "a removal that can't be saved is announced, and the piece stays listed" {
+  tab = open_page()
+  keep_pieces(tab, [81])
+  tab.set_storage_full(true)
+  for target in ["Scenes", bin_of(81), "Remove"] { tab.click(target) }
+  expect tab.is_visible("This browser wouldn't remove that.") and earlier_tempos(tab) == [81]
+}
+
+test "a warning that's dismissed comes back for the next piece" {
+  tab = open_with_no_room()
+  tab.click(css(".unsaved button"))
+  tab.type("Tempo", "71")
+  expect not tab.is_visible(not_saved)
+  pick_scene(tab, "Slow Tide")
+  expect tab.is_visible(not_saved)
+}

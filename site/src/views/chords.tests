@@ -1,5 +1,5 @@
 import test_tabs { BrowserTab, css, wait }
-import ../helpers { chord_names, open_page }
+import ../helpers { apply, chord_names, open_page, pick_scene }
 
 with test_tabs
 
@@ -150,4 +150,48 @@ test "a hidden tab keeps up with a playing chord that another tab rewrites and t
   tab.show()
   wait(1200ms)
   expect is_on(tab, "Dm", 2)
+}
+
+fn still_water_paused_at(time: Duration) -> BrowserTab {
+  tab = open_page()
+  pick_scene(tab, "Still Water")
+  wait(time)
+  tab.click("Pause")
+  tab
+}
+
+// At 60, a chord lasts 8 seconds.
+fn expect_whole_chord(tab: BrowserTab, name: Str, then: Str) {
+  expect is_on(tab, name, 1)
+  tab.click("Play")
+  wait(7800ms)
+  expect is_on(tab, name, 8)
+  wait(600ms)
+  expect is_on(tab, then, 1)
+}
+
+test "chords that begin again while paused show their first beat, and keep it through an edit" {
+  set_time_limit(3m)
+  tab = still_water_paused_at(29500ms)
+  expect is_on(tab, "G", 6)
+  remove_chord(tab, "G")
+  expect is_on(tab, "C", 1)
+  tab.click(each("Add chord", "Undo"))
+  expect_whole_chord(tab, "C", "Am")
+
+  // A PNG file gives its height at this place, and this one has two lines.
+  tab.click("Save score")
+  wait(1s)
+  expect tab.downloads().map(file => file.body.be32(20)) == [920]
+}
+
+test "a chord that has begun again while paused can be moved like any that's playing" {
+  set_time_limit(3m)
+  tab = still_water_paused_at(20500ms)
+  expect is_on(tab, "F", 5)
+  apply(tab, "D E")
+  expect is_on(tab, "D", 1)
+  move_chord(tab, "D", 1)
+  expect chord_names(tab) == ["E", "D"]
+  expect_whole_chord(tab, "D", "E")
 }

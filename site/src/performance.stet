@@ -37,6 +37,8 @@ pub type Performance {
   // Fish in one cluster are in one group, and no split waits for longer than a beat.
   claim @groups.holds_together(@school.clusters)
   claim @groups.keeps_no_split_waiting()
+  // The playhead is always in a chord, so there's no jump still to come when Play is pressed.
+  claim @playhead.index < @progression.entries.size
   // Only a step changes who sings what, so its claims cover every change.
   claim every method except [step] {
     identical(@school, old @school)
@@ -99,12 +101,13 @@ pub fn Performance.step(edit self, piece: Piece) {
   // A voice whose group has ended is held, just as it last was, until it's a beat old.
   claim @sustain.is_next_after(old @sustain, @tones(piece), @groups.of_fish, @groups.history.now)
 
-  // Wherever the playing chord has been put, it lasts its beats, and leads to the one now after it.
+  // It carries on from the chord and the beat that were shown. Wherever that chord has been put, it
+  // lasts its beats, and leads to the one now after it.
   claim @progression == piece.progression
   spec entries = piece.progression.entries
   spec reached = old @playhead.into_chord + piece.tempo * (16 / piece.progression.chord_beats)
   claim every at, entry in entries {
-    if (old @progression.entries).get(old @playhead.index) == entry {
+    if (old @progression).entry_at(old @playhead) == entry {
       @playhead.into_chord == reached % whole_chord
         and @playhead.index == if reached < whole_chord { at } else { (at + 1) % entries.size }
     }

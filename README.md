@@ -37,7 +37,8 @@ The brief leaves open just what a split is, so these are the page's answers.
 - A group's size sets its bell's loudness as it does its note's, so 1 fish is 18 decibels quieter than 64.
 - The echo is faint, since with a louder one, a group on one note could be louder than twice the fish on another.
 - **The chord that's playing plays on** from the same beat when it's moved, or when another is moved, added or removed. That includes by Undo, by Redo, from another tab and while paused. After it comes whichever chord now follows it.
-- If the playing chord is itself removed, the next takes over from the same beat. If it was the last, the chords begin again at the next step. Undo then puts the chord back without returning to it, since another is now playing.
+- If the playing chord is itself removed, the next takes over from the same beat. If it was the last, the chords begin again. Undo then puts the chord back without returning to it, since another is now playing.
+- **When an edit makes the chords begin again,** the first is at once the playing one, on its first beat, and the braid carries on from a new line. The row shows that even while paused, and further edits treat it like any playing chord.
 - The score has a line for each time through the chords. If the playing chord's place in the row changes, the braid carries on under it on a new line, so a saved score has the chords in the order that they were sung.
 - **An earlier piece stays until you remove it,** and confirm that. Undo doesn't bring it back. Removing it leaves the piece that's playing alone, so if they're the same, it's kept again when something replaces it. That includes Undo or Redo bringing back another piece, while undoing an ordinary edit adds nothing to Scenes. Pieces that can't be read are announced at each visit until they're removed too, by the last item under Scenes.
 - **A saved piece is never lost to a scene, a link or an earlier piece,** nor to undoing or redoing their opening. If there's no room to keep it under Scenes, it stays saved as it was, and a reload returns to it. The other piece opens and can be changed, and the page says that it isn't being saved.
@@ -84,6 +85,7 @@ The sea moves in steps, 30 a second. These rules hold at every step of every pie
 - **The root stays where it is in a tie.** Any other voice changes its place for only three reasons: to take the root, to move into the first seven places, or to leave a doubled note for one that would be unsung.
 - **A voice whose group has ended is held until it's a beat old,** and no longer. It keeps its last size, side and place, and is given the current chord's note for that place.
 - **Rearranging the chords never cuts off the one that's playing.** If it's still in the piece, it keeps its beat, plays to its end and leads to the chord that's now after it. That it's still known as the same chord after a drag, Add chord or Remove chord is only tested.
+- **The playhead is always in one of the chords, and a step carries on from just where it is.** An edit only changes its beat by taking away both the playing chord and its place, and then the first chord is on its first beat. That the row shows the playhead's beat while paused is only tested.
 
 These are claimed in site/src/audio.
 

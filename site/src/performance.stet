@@ -45,7 +45,6 @@ pub type Performance {
       and identical(@groups, old @groups)
       and identical(@choir, old @choir)
       and identical(@sustain, old @sustain)
-      and @playhead.into_chord == old @playhead.into_chord
   }
   claim every method except [step, follow] {
     identical(@playhead, old @playhead) and identical(@progression, old @progression)
@@ -127,17 +126,21 @@ pub fn Performance.step(edit self, piece: Piece) {
 
 // Takes in any change to the piece, with no time passing.
 pub fn Performance.follow(edit self, piece: Piece) {
-  // The chord that's playing plays on if it's still there. If not, the playhead stays where it is.
+  // The chord that's playing plays on if it's still there. If not, the one in its place takes over
+  // from the same beat, and if there's none, the first begins.
   spec playing = (old @progression).entry_at(old @playhead)
   claim if piece.progression.entries.has(playing) {
     piece.progression.entry_at(@playhead) == playing
-  } else {
+      and @playhead.into_chord == old @playhead.into_chord
+  } else if old @playhead.index < piece.progression.entries.size {
     @playhead == old @playhead
+  } else {
+    @playhead.index == 0 and @playhead.into_chord == 0
   }
 
   claim @progression == piece.progression
 
-  @playhead.follow(@progression, piece.progression)
+  if @playhead.follow(@progression, piece.progression) { @braid.end_line() }
   @progression = piece.progression
   @rest_absent_divers(piece)
 }

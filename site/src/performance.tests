@@ -274,7 +274,24 @@ test "with Dadd9 removed, Bm7 leads to Gmaj7 and Asus4 to Bm7, both on time" {
 
 test "if the playing chord is removed, the next has the rest of its beats, or the first begins" {
   expect after_removing(1, 9) == ((7, 2), (9, 437))
-  expect after_removing(3, 24) == ((2, 3), (11, 721 + 219))
+  expect after_removing(3, 24) == ((2, 1), (11, 720 + 219))
+}
+
+test "chords that begin again take one new line, wherever the first is then put" {
+  var piece = Scene.still_water.piece(), performance = Performance(piece)
+  play(edit performance, piece, 24)
+  for _ in 0..3 {
+    piece.progression.remove(piece.progression.entries[3].id)
+    performance.follow(piece)
+    piece.progression.add_chord()
+    performance.follow(piece)
+    piece.progression.move(piece.progression.entries[0].id, 3)
+    performance.follow(piece)
+  }
+
+  expect performance.braid.lines().size == 1 and performance.playhead.position() == 3.0
+  play(edit performance, piece, 1)
+  expect performance.braid.lines().size == 2
 }
 
 test "edits that are made and undone between two steps leave the braid on its line" {

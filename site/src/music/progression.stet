@@ -168,29 +168,28 @@ pub data Playhead { index: Size = 0, into_chord: Int = 0 } where 0 <= into_chord
 
 // Stays with its chord as the progression is rearranged. If that chord has been removed or
 // rewritten, it keeps its place in the row. An id alone can't say which, since ids are used again.
-pub fn Playhead.follow(edit self, before: Progression, after: Progression) {
-  if after.entries == before.entries { return }
+// If that place has gone too, it begins the progression again, and returns true.
+pub fn Playhead.follow(edit self, before: Progression, after: Progression) -> Bool {
+  if after.entries == before.entries { return false }
   if after.entries.find(before.entry_at(self)) is some(index) { @index = index }
+  is_over = @index >= after.entries.size
+  if is_over { self = Playhead {} }
+  is_over
 }
 
-// Takes one step, and returns true if that began the progression again. It also does that if the
-// chord that was playing has been removed from the end.
+// Takes one step, and returns true if that began the progression again.
 pub fn Playhead.advance(edit self, progression: Progression, tempo: Tempo) -> Bool {
   claim @index < progression.entries.size
 
   reached = @into_chord + tempo * (16 / progression.chord_beats)
   index = @index + reached / whole_chord
   is_over = index >= progression.entries.size
-  self = Playhead {
-    index: if is_over { 0 } else { index },
-    into_chord: if @index < progression.entries.size { reached % whole_chord } else { 0 },
-  }
-
+  self = Playhead { index: if is_over { 0 } else { index }, into_chord: reached % whole_chord }
   is_over
 }
 
-// Which chord is playing. Until its next step, the playhead may be past the end of a progression
-// that has just been shortened, and then it's about to play the first.
+// Which chord is playing. Until it has followed an edit, the playhead may be past the end of a
+// progression that has just been shortened, and then it's about to play the first.
 pub fn Progression.entry_at(self, playhead: Playhead) -> Entry {
   @entries[if playhead.index < @entries.size { playhead.index } else { 0 }]
 }

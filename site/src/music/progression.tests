@@ -30,7 +30,7 @@ test "a tempo that doesn't divide the beat doesn't drift" {
 
 test "if its chord is removed from the end, the playhead goes back to the start" {
   var playhead = Playhead { index: 2, into_chord: 999 }
-  expect playhead.advance(majors([0, 5]), 60) and playhead == Playhead {}
+  expect playhead.follow(majors([0, 5, 7]), majors([0, 5])) and playhead == Playhead {}
 }
 
 // Where each of the first chords has got to, once they've been replaced by the second.

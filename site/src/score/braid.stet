@@ -41,6 +41,7 @@ data Thread { lead: F64, center: F64, weight: F64 }
 pub type Braid {
   pub readonly finished: List<Line> = [],
   pub readonly current: Line = Line { number: 1 },
+  is_line_ended: Bool = false,
   threads: List<Thread> = [],
   twist: F64 = 0.0,
 }
@@ -49,7 +50,11 @@ pub fn Braid.new() -> Braid { Braid {} }
 
 pub fn Braid.lines(self) -> List<Line> { @finished + [@current] }
 
+// Whatever is sung next needs a new line. That isn't started yet, since the sea may be paused.
+pub fn Braid.end_line(edit self) { @is_line_ended = not @current.stitches.is_empty() }
+
 pub fn Braid.start_line(edit self) {
+  @is_line_ended = false
   @finished.push(replace(edit @current, Line { number: @current.number + 1 }))
   if @finished.size >= most_lines { _ = @finished.remove(0) }
 }
@@ -58,7 +63,7 @@ pub fn Braid.start_line(edit self) {
 // by a whole chord or more, and then it needs another.
 pub fn Braid.leads_to(self, position: F64) -> Bool {
   last = @current.stitches.last() else return true
-  0.0 <= position - last.position < 0.5
+  not @is_line_ended and 0.0 <= position - last.position < 0.5
 }
 
 // A line has about as many stitches however many chords it has, so the plait is always as tight.

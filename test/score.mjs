@@ -149,3 +149,45 @@ await withPage({ setUps: [holdTheSea, watchTheSheet] }, async page => {
     ["Bm7", 2], ["Gmaj7", 2], ["Asus4", 2],
   ])
 })
+
+// This runs in the page. It presses a button in the playing chord's editor, and returns the name of
+// the chord that's then playing.
+async function editPlaying(label) {
+  const playing = () => document.querySelector(".chord[aria-current=true]")
+  async function click(button) {
+    button?.click()
+    await swim(0)
+  }
+
+  await click(playing())
+  await click([...document.querySelectorAll(".editor button")].find(it => it.textContent === label))
+  await click(document.querySelector(".chord[aria-expanded=true]"))
+  return playing().textContent
+}
+
+// Makes each edit to the playing chord at its time, and gives the names on the score at the end.
+async function namesAfter(scene, edits, end) {
+  let names
+  await withPage({ setUps: [holdTheSea, watchTheSheet] }, async page => {
+    for (const name of ["Scenes", scene]) await page.press(name)
+    let now = 0
+    for (const [seconds, label] of edits) {
+      await page.swim(seconds - now)
+      await page.run(editPlaying, label)
+      now = seconds
+    }
+
+    await page.swim(end - now)
+    names = (await namesOn(page, await saveScore(page))).map(it => it.text).join(" ")
+  })
+  return names
+}
+
+assert.equal(
+  await namesAfter("Still Water", [[7, "Major 7"], [31.5, "Major 7"]], 31.9),
+  "C Cmaj7 Am F G Gmaj7",
+)
+assert.equal(await namesAfter("First Light", [[15.5, "Sixth"]], 25), "Dadd9 Bm7 Gmaj7 G6 Asus4")
+
+const flurry = ["Seventh", "Minor 7", "Major 7", "Sus 4"].map((label, i) => [6.5 + i / 3, label])
+assert.match(await namesAfter("Still Water", flurry, 20), /^C( C7)?( Cm7)?( Cmaj7)?( Csus4)? Am F$/)

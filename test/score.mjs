@@ -28,7 +28,8 @@ function watchTheSheet() {
   window.words = []
   CanvasRenderingContext2D.prototype.fillText = function (text, x, y) {
     const length = this.measureText(text).width
-    words.push({ text, length, ...this.getTransform().transformPoint({ x, y }).toJSON() })
+    const place = this.getTransform().transformPoint({ x, y }).toJSON()
+    words.push({ text, length, font: this.font, ...place })
     fillText.call(this, text, x, y)
   }
 }
@@ -81,14 +82,33 @@ async function saveScore(page) {
   return page.run(readDownload)
 }
 
+// This runs in the page. It paints each word afresh, and returns those with ink the picture lacks.
+async function wordsWithInkMissing() {
+  const picture = await createImageBitmap(download)
+  return words.filter(({ text, length, font, x, y }) => {
+    const [left, top] = [Math.floor(x), Math.floor(y) - 40]
+    const [found, whole] = [
+      pen => pen.drawImage(picture, 0, 0),
+      pen => Object.assign(pen, { font, fillStyle: "white" }).fillText(text, x, y),
+    ].map(paint => {
+      const pen = new OffscreenCanvas(Math.ceil(length) + 1, 50).getContext("2d")
+      pen.translate(-left, -top)
+      paint(pen)
+      return pen.getImageData(0, 0, pen.canvas.width, 50).data
+    })
+    return whole.some((alpha, at) => at % 4 === 3 && alpha === 255 && found[at - 2] < 100)
+  }).map(it => it.text)
+}
+
 // The chords' names, in reading order. Each has to be there to its end, with nothing over it.
 async function namesOn(page, rows) {
+  assert.deepEqual(await page.run(wordsWithInkMissing), [], "these names aren't whole")
   const names = (await page.run(() => words)).slice(1).sort((a, b) => a.y - b.y || a.x - b.x)
   return names.map(({ text, length, x, y }, i) => {
     const letters = rows.slice(y - 22, y).map(row => row.slice(x, x + 50)).join("")
     assert.ok(letters.replace(/[^w]/g, "").length > 50, `${text} can't be read`)
     const room = (names[i + 1]?.y === y ? names[i + 1].x : rows[0].length) - x
-    assert.ok(length < room, `${text} is cut short`)
+    assert.ok(x > 10 && length + 10 < room, `${text} isn't clear of the next name, or of the edge`)
     return { text, x, line: [0, 1, 2, 3].find(line => Math.abs(y - topOf(line)) < 30) }
   })
 }
@@ -191,3 +211,53 @@ assert.equal(await namesAfter("First Light", [[15.5, "Sixth"]], 25), "Dadd9 Bm7 
 
 const flurry = ["Seventh", "Minor 7", "Major 7", "Sus 4"].map((label, i) => [6.5 + i / 3, label])
 assert.match(await namesAfter("Still Water", flurry, 20), /^C( C7)?( Cm7)?( Cmaj7)?( Csus4)? Am F$/)
+
+// Eight chords have the least room. Each lasts twelve fifths of a second here, and is rewritten at
+// some of those fifths: once each in the first line, and up to four times in the next two.
+await withPage({ setUps: [holdTheSea, watchTheSheet] }, async page => {
+  let seed = 7
+  const below = limit => (seed = (seed * 48271) % 2147483647) % limit
+  const take = list => list.splice(below(list.length), 1)[0]
+  const kinds = {
+    "Major": /^.[♭♯]?$/, "Minor": /m$/, "Sus 4": /sus4/, "Major 7": /maj7/, "Minor 7": /m7$/,
+    "Add 9": /add9/, "Half dim.": /m7♭5/,
+  }
+
+  for (const name of ["Scenes", "Still Water", "Type chords"]) await page.press(name)
+  await page.set("Line of chords", "C#m7b5 Ebm7b5 F#m7b5 G#m7b5 Bbm7b5 Dadd9 Gmaj7 Am7b5")
+  await page.press("Apply")
+  await page.set("Tempo", 100)
+  await page.set("Length of a chord", 4)
+
+  // For each line and each of its chords, the names that were sung, and for how many fifths.
+  const sung = [[], [], []]
+  for (const [line, chords] of sung.entries()) {
+    for (let place = 0; place < 8; place++) {
+      const name = (await page.texts(".chord"))[place]
+      const labels = Object.keys(kinds).filter(label => !kinds[label].test(name))
+      const fifths = [1, 2, 3, 4, 5, 6, 7, 8, 9, 10, 11]
+      const times = Array.from({ length: line === 0 ? 1 : below(5) }, () => take(fifths))
+      const versions = chords[place] = [{ name, fifths: 0 }]
+      for (let fifth = 0; fifth < 12; fifth++) {
+        if (times.includes(fifth)) {
+          versions.push({ name: await page.run(editPlaying, take(labels)), fifths: 0 })
+        }
+        await page.swim(0.2)
+        versions.at(-1).fifths += 1
+      }
+    }
+  }
+
+  const names = await namesOn(page, await saveScore(page))
+  for (const [line, chords] of sung.entries()) {
+    const named = names.filter(it => it.line === line).map(it => it.text)
+    const isNamed = ({ name }) => named.includes(name)
+    assert.deepEqual(named, chords.flat().filter(isNamed).map(it => it.name), "sung, in order")
+    for (const versions of chords) {
+      const briefestNamed = Math.min(...versions.filter(isNamed).map(it => it.fifths))
+      const mayGo = ({ fifths }) => versions.length > 2 && fifths <= briefestNamed
+      assert.ok(versions.some(isNamed), `${versions[0].name} has none of its names`)
+      for (const it of versions) assert.ok(isNamed(it) || mayGo(it), `${it.name} is left out`)
+    }
+  }
+})

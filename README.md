@@ -40,6 +40,8 @@ The brief leaves open just what a split is, so these are the page's answers.
 - If the playing chord is itself removed, the next takes over from the same beat. If it was the last, the chords begin again. Undo then puts the chord back without returning to it, since another is now playing.
 - **When an edit makes the chords begin again,** the first is at once the playing one, on its first beat, and the braid carries on from a new line. The row shows that even while paused, and further edits treat it like any playing chord.
 - The score has a line for each time through the chords. If the playing chord's place in the row changes, the braid carries on under it on a new line, so a saved score has the chords in the order that they were sung.
+- **A saved score names every chord in its braid,** whole, in the order sung, and clear of the other names and the picture's edge. A name moves aside if it has to, with a line to where its chord began, and a line's names shrink if that isn't enough.
+  - There's one limit. If a playing chord was rewritten more than once, and the names don't fit before the next chord, those that have the least of the braid are left out, until they fit or two are left.
 - **An earlier piece stays until you remove it,** and confirm that. Undo doesn't bring it back. Removing it leaves the piece that's playing alone, so if they're the same, it's kept again when something replaces it. That includes Undo or Redo bringing back another piece, while undoing an ordinary edit adds nothing to Scenes. Pieces that can't be read are announced at each visit until they're removed too, by the last item under Scenes.
 - **A saved piece is never lost to a scene, a link or an earlier piece,** nor to undoing or redoing their opening. If there's no room to keep it under Scenes, it stays saved as it was, and a reload returns to it. The other piece opens and can be changed, and the page says that it isn't being saved.
   - Once there's room, the next change saves both, and any other piece that was replaced meanwhile. Until then those are listed under Scenes, and the page warns that a reload would lose them.
@@ -92,6 +94,10 @@ These are claimed in site/src/audio.
 - **The synth is told just those voices,** held ones included, with their notes and sizes, and the playhead's beat. Each gets a singer that aims at its note, and a new singer starts right on it.
 - Working out the voices' notes, passing them to the singers and making the synth's samples never panic.
 
+This is claimed in site/src/score/heading.stet.
+
+- **The names over a line of the saved score get places that are in order,** and that overlap neither each other nor the line's ends. Which chords are named, how wide a name is, and painting it in its place are only tested.
+
 These are claimed in site/src/shelf.stet.
 
 - **Adding a piece to the earlier pieces never drops another,** and it's only left out if it's one of the scenes.
@@ -143,7 +149,7 @@ Each earlier piece is read by itself. If one is refused, the page says so, its t
 - A MIDI file's tracks, markers, controllers and bytes, that a note is unbroken while its pitch lasts, and that no sliver is left at a chord. The tests read the file back, and compare it with the page's performance at every step. It hasn't been opened in a sequencer.
 - A WAV's samples, which are compared with the synth's and a plain sum of their echoes, and measured for notes, sides, peak and fade. The page's files are compared byte for byte with those.
 - That a recording shows its progress, can be cancelled, announces a failure and carries on in a hidden tab. test/recording.mjs tries those in the built page, where five minutes of WAV take about 6 seconds and 200 MB on a desktop. No real phone has been tried.
-- All that the page shows and does: the lists, the sea, the braid, From the start, the box for typing chords, drawing by pointer or by keys, undo, saving and links. test/score.mjs reads the braid and the chords' names back from a saved picture, and test/typing.mjs pastes a megabyte into the box and hears the chord that it applies.
+- All that the page shows and does: the lists, the sea, the braid, From the start, the box for typing chords, drawing by pointer or by keys, undo, saving and links. test/score.mjs reads the braid and the chords' names back from saved pictures, some with chords rewritten at random, and test/typing.mjs pastes a megabyte into the box and hears the chord that it applies.
 
 Several of these follow the first scene's performance, so retuning the school will change what they expect.
 

@@ -213,7 +213,7 @@ const flurry = ["Seventh", "Minor 7", "Major 7", "Sus 4"].map((label, i) => [6.5
 assert.match(await namesAfter("Still Water", flurry, 20), /^C( C7)?( Cm7)?( Cmaj7)?( Csus4)? Am F$/)
 
 // Eight chords have the least room. Each lasts twelve fifths of a second here, and is rewritten at
-// some of those fifths: once each in the first line, and up to four times in the next two.
+// some of those fifths: in the first line once, to a long name, and then up to four times.
 await withPage({ setUps: [holdTheSea, watchTheSheet] }, async page => {
   let seed = 7
   const below = limit => (seed = (seed * 48271) % 2147483647) % limit
@@ -234,7 +234,8 @@ await withPage({ setUps: [holdTheSea, watchTheSheet] }, async page => {
   for (const [line, chords] of sung.entries()) {
     for (let place = 0; place < 8; place++) {
       const name = (await page.texts(".chord"))[place]
-      const labels = Object.keys(kinds).filter(label => !kinds[label].test(name))
+      const labels = (line === 0 ? ["Major 7", "Add 9"] : Object.keys(kinds))
+        .filter(label => !kinds[label].test(name))
       const fifths = [1, 2, 3, 4, 5, 6, 7, 8, 9, 10, 11]
       const times = Array.from({ length: line === 0 ? 1 : below(5) }, () => take(fifths))
       const versions = chords[place] = [{ name, fifths: 0 }]
@@ -260,4 +261,22 @@ await withPage({ setUps: [holdTheSea, watchTheSheet] }, async page => {
       for (const it of versions) assert.ok(isNamed(it) || mayGo(it), `${it.name} is left out`)
     }
   }
+})
+
+// A chord that takes over from one that's removed isn't a rewriting of it, so however many do that,
+// all are named, in smaller letters.
+await withPage({ setUps: [holdTheSea, watchTheSheet] }, async page => {
+  for (const name of ["Scenes", "Still Water", "Type chords"]) await page.press(name)
+  await page.set("Line of chords", "Cm7b5 Fm7b5 Bbm7b5 Ebm7b5")
+  await page.press("Apply")
+  const sung = ["Cm7♭5"]
+  await page.swim(0.3)
+  while (sung.length < 20) {
+    sung.push(await page.run(editPlaying, "Remove chord"))
+    await page.press("Add chord")
+    await page.swim(0.3)
+  }
+
+  assert.deepEqual((await namesOn(page, await saveScore(page))).map(it => it.text), sung)
+  assert.ok(parseFloat(await page.run(() => words.at(-1).font)) < 30)
 })

@@ -149,7 +149,7 @@ fn Performance.weave(edit self, piece: Piece) {
   (position, chord_count) = (@playhead.position(), piece.progression.entries.size)
   if not @braid.is_due(position, chord_count) { return }
   voices = List.filled_by(school_size, fish => @voice_of(fish))
-  @braid.add_stitch(position, chord_count, @chord(piece), voices)
+  @braid.add_stitch(position, chord_count, piece.progression.entry_at(@playhead), voices)
 }
 
 fn Performance.move_divers(edit self, piece: Piece) {

@@ -4,6 +4,7 @@ import math { tau }
 import ../groups/partition { FishId, school_size }
 import ../music/choir { Voice }
 import ../music/chord { Chord, Note, Seat, lowest_note }
+import ../music/progression { Entry, EntryId }
 
 pub const ply_count = 3
 
@@ -16,8 +17,15 @@ const ply_thickness = 0.062
 const ply_swing = 0.055
 
 // Where every thread was at one moment. `position` counts chords from the start of the line, and a
-// height is from 0 at the bottom to 1 at the top.
-pub data Stitch { position: F64, chord: Chord, twist: F64, heights: List<F64>, seats: List<Seat> }
+// height is from 0 at the bottom to 1 at the top. A chord keeps its `id` when it's rewritten.
+pub data Stitch {
+  position: F64,
+  id: EntryId,
+  chord: Chord,
+  twist: F64,
+  heights: List<F64>,
+  seats: List<Seat>,
+}
 
 // One time through the progression, or a part of one if the playing chord changed its place.
 pub data Line { number: Int, chord_count: Size = 1, stitches: List<Stitch> = [] }
@@ -78,17 +86,19 @@ pub fn Braid.add_stitch(
   edit self,
   position: F64,
   chord_count: Size,
-  chord: Chord,
+  playing: Entry,
   voices: [Voice],
 ) {
   require voices.size == school_size
 
+  chord = playing.chord
   if @threads.is_empty() { @threads = voices.map(voice => Thread.at_rest(voice, chord)) }
   for fish, edit thread in @threads { thread.follow(Thread.at_rest(voices[fish], chord), fish) }
   @current.chord_count = chord_count
   @twist += tau / stitches_per_turn
   @current.stitches.push(Stitch {
     position,
+    id: playing.id,
     chord,
     twist: @twist,
     heights: List.filled_by(school_size, fish => @threads[fish].height(fish, @twist)),

@@ -12,7 +12,10 @@ fn split_off(count: Size) -> List<Voice> {
 }
 
 fn weave(edit braid: Braid, voices: [Voice], stitches: Int, chord: Chord = c_major) -> Stitch {
-  for i in 0..stitches { braid.add_stitch(F64(i), stitches, chord, voices) }
+  for i in 0..stitches {
+    braid.add_stitch(F64(i), stitches, Entry { id: 0, chord }, voices)
+  }
+
   braid.current.stitches.last() else panic("a stitch was added")
 }
 
@@ -59,7 +62,7 @@ test "a line names each chord as it was sung, even one that's repeated or rewrit
     (1.5, a_minor),
     (1.7, a_minor),
   ] {
-    braid.add_stitch(position, 2, chord, split_off(0))
+    braid.add_stitch(position, 2, Entry { id: 0, chord }, split_off(0))
   }
 
   changes = braid.current.chord_changes().map(stitch => (stitch.position, stitch.chord))

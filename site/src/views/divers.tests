@@ -55,3 +55,20 @@ test "the divers can be seen and used on a phone held either way, and in a small
     tab.click("Add diver")
   }
 }
+
+// These have the sizes on both sides of each change in the layout.
+test "on any screen, each diver and each voice can be brought wholly into view" {
+  set_time_limit(3m)
+  tab = open_crowded_sea(each(true, false))
+  for _ in 0..3 { tab.click("Add chord") }
+  for width in [320, 480, 760, 761, 820, 880, 1000, 1101, 1271, 1920] {
+    for height in [320, 500, 620, 700, 760, 761, 1080] {
+      tab.resize(width, height)
+      expect can_show_each_row(tab, ".divers") and can_show_each_row(tab, ".voices")
+      parts = tab.bounding_boxes(css(".instrument > header, .sea, .panel"))
+      for i, part in parts { expect not parts[..i].any(other => other.overlaps(part)) }
+      expect not tab.overflows_horizontally(css("html"))
+      expect not tab.overflows_horizontally(css("aside :is(ul, ol)"))
+    }
+  }
+}

@@ -49,6 +49,7 @@ The brief leaves open just what a split is, so these are the page's answers.
   - If a piece's last changes couldn't be saved, it's kept both with and without them.
 - Earlier pieces have no names. The score and Undo last only as long as the tab, and a scene or a link begins a new score.
 - **From the start** begins a new performance and a new score, just as the piece's link would. It leaves the piece, Undo, the earlier pieces, Pause and Mute as they are.
+- **On any screen of at least 320 by 320,** by touch or mouse, every diver's lap, Reverse and Remove can be seen and used, and every voice can be read. The page and the two lists scroll if they need to.
 
 ### Typed chords
 
@@ -149,7 +150,7 @@ Each earlier piece is read by itself. If one is refused, the page says so, its t
 - A MIDI file's tracks, markers, controllers and bytes, that a note is unbroken while its pitch lasts, and that no sliver is left at a chord. The tests read the file back, and compare it with the page's performance at every step. It hasn't been opened in a sequencer.
 - A WAV's samples, which are compared with the synth's and a plain sum of their echoes, and measured for notes, sides, peak and fade. The page's files are compared byte for byte with those.
 - That a recording shows its progress, can be cancelled, announces a failure and carries on in a hidden tab. test/recording.mjs tries those in the built page, where five minutes of WAV take about 6 seconds and 200 MB on a desktop. No real phone has been tried.
-- All that the page shows and does: the lists, the sea, the braid, From the start, the box for typing chords, drawing by pointer or by keys, undo, saving and links. test/score.mjs reads the braid and the chords' names back from a saved picture, test/names.mjs does so with chords that are rewritten at random, and test/typing.mjs pastes a megabyte into the box and hears the chord that it applies.
+- All that the page shows and does: its layout at 70 sizes of screen, the lists, the sea, the braid, From the start, the box for typing chords, drawing by pointer or by keys, undo, saving and links. test/score.mjs reads the braid and the chords' names back from a saved picture, test/names.mjs does so with chords that are rewritten at random, and test/typing.mjs pastes a megabyte into the box and hears the chord that it applies.
 
 Several of these follow the first scene's performance, so retuning the school will change what they expect.
 

@@ -19,17 +19,17 @@
   --muted-foreground: #9db9c2;
 }
 
+/* A window that's too short for the divers and the voices scrolls, and doesn't squeeze them. */
 .instrument {
   display: grid;
-  grid-template: auto minmax(0, 1fr) auto / minmax(0, 1fr) 18.5rem;
+  grid-template: auto minmax(21rem, 1fr) auto / minmax(0, 1fr) 18.5rem;
   gap: 0.75rem;
-  height: 100dvh;
-  min-height: 38rem;
+  min-height: 100dvh;
   padding: 0.75rem 1rem 1rem;
 }
 
 .instrument > header, .instrument > .score { grid-column: 1 / -1; }
-.instrument > aside { display: grid; grid-template: minmax(0, auto) minmax(10.3rem, 1fr) / 100%; gap: 0.75rem; min-height: 0; }
+.instrument > aside { display: grid; grid-template: minmax(0, auto) minmax(10.3rem, 1fr) / 100%; gap: 0.75rem; contain: size; }
 
 .panel {
   display: flex;
@@ -63,9 +63,9 @@
 
 /* On a phone the parts are stacked. The voices come last, since their number keeps changing. */
 @media (max-width: 760px) {
-  .instrument { display: flex; flex-direction: column; height: auto; padding-inline: 0.5rem; }
+  .instrument { display: flex; flex-direction: column; padding-inline: 0.5rem; }
   .instrument > .sea { aspect-ratio: 4 / 3; max-height: 85dvh; width: 100%; }
-  .instrument > aside { display: flex; flex-direction: column; order: 1; }
+  .instrument > aside { display: flex; flex-direction: column; order: 1; contain: none; }
   .instrument .voices { min-height: 16rem; }
 
   /* At the bottom, a toast could cover Apply and Cancel. */

@@ -478,3 +478,14 @@ test "a warning that's dismissed comes back for the next piece" {
   pick_scene(tab, "Slow Tide")
   expect tab.is_visible(not_saved)
 }
+
+test "a scene that couldn't be saved doesn't later replace another tab's first piece" {
+  tab = open_page()
+  tab.set_storage_full(true)
+  pick_scene(tab, "Slow Tide")
+  tab.set_storage_full(false)
+  open_page().type("Tempo", "91")
+  wait(200ms)
+  tab.type("Tempo", "72")
+  expect saved_in(tab).tempo == 72 and earlier_tempos(tab) == [91]
+}

@@ -26,7 +26,8 @@ live saved = storage.slot(
 // A piece from a link is only played, and doesn't replace the saved one until it's changed.
 pub live shared = link.piece_in(router.fragment())
 
-// The person's own piece, while there's no room for both it and the saved one that it has replaced.
+// The person's own piece, from when it's opened until there's room to save it in the last one's
+// place.
 var unsaved: Piece? = none
 
 live own_piece = @unsaved else @saved.value
@@ -110,7 +111,8 @@ fn own_draft() -> Draft { Draft { piece: @own_piece, number: @draft_number } }
 fn go_to(draft: Draft) {
   is_another = draft.number != @draft_number
   @draft_number = draft.number
-  displaced = if is_another or @unsaved is not none { read_stored_piece() } else { none }
+  is_displacing = is_another or @unsaved is not none
+  displaced = if is_displacing { read_stored_piece() } else { none }
   if displaced is some(stored) { set_aside(stored) }
   if is_another { set_aside(@own_piece) }
   shelve_if_there_is_room()
@@ -119,8 +121,7 @@ fn go_to(draft: Draft) {
   if is_another and displaced == draft.piece { @unshelved.retain(it => it != draft.piece) }
   must_wait = displaced is some(stored) and @unshelved.has(stored)
   if not must_wait { @saved.set(draft.piece) }
-  is_still_there = must_wait or (displaced is not none and @saved.has_failed)
-  @unsaved = if is_still_there { draft.piece } else { none }
+  @unsaved = if must_wait or (is_displacing and @saved.has_failed) { draft.piece } else { none }
 }
 
 // A slot keeps a value that it couldn't save, and then ignores other tabs. So to know what's safe,

@@ -386,8 +386,7 @@ test "Scenes gains the saved piece just when another takes its place, however th
   }
 }
 
-const not_saved =
-  "This piece isn't being saved, since there's no room for it beside your earlier work."
+const not_saved = "This piece isn't being saved, since the browser has no room for it."
 
 // Em A7 is saved at 91, and Still Water plays at 70 with no room for the two.
 fn open_with_no_room() -> BrowserTab {

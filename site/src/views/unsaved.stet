@@ -18,7 +18,7 @@ view Warning(text: Str) {
 }
 
 table explain(what: Unsaved) -> Str {
-  :whole_piece    => "This piece isn't being saved, since there's no room for it beside your earlier work."
+  :whole_piece    => "This piece isn't being saved, since the browser has no room for it."
   :changes        => "Your changes couldn't be saved on this device."
   :earlier_pieces => "There's no room to save every piece under Scenes, so a reload would lose some."
 }

@@ -27,8 +27,8 @@ The brief leaves open just what a split is, so these are the page's answers.
 
 - A **cluster** is a chain of fish that are close together right now. They have to come closer to join one than they have to go to leave it.
 - A **group** is what sings. Clusters that meet are one group at once. One that breaks away counts toward the group it left until none of its fish has met any other for a full beat. One fish is enough for a group.
-- A group's **main body** is the cluster that has most of its fish. Fish that have broken away join any main body that they meet, even a smaller one, and it keeps its voice.
-- The largest group takes the root at once, and keeps it in a tie.
+- A group's **main body** is the cluster that has most of its fish. Fish that have broken away join any main body that they meet, even a smaller one, and it keeps its voice. If a main body joins another group, any fish that have just broken away from it keep their group's voice.
+- The largest group takes the root at once, and keeps it in a tie. So the root may change hands twice in a beat.
 - **No note of the chord goes unsung while two groups sing another.** A note here means its name, in any octave, and "first" goes by the order of the chord's places.
   - A new voice takes the first note that nobody sings, in its lowest place. If all are sung, it takes the first free place.
   - If a reunion or a change of chord leaves a note unsung while another is doubled, the doubling voice in the latest place moves to the first unsung note, in its lowest place. That repeats as needed, by the end of that step, or of the next for an edit. A voice that's born in that step chooses first.
@@ -41,15 +41,18 @@ The brief leaves open just what a split is, so these are the page's answers.
 - **When an edit makes the chords begin again,** the first is at once the playing one, on its first beat, and the braid carries on from a new line. The row shows that even while paused, and further edits treat it like any playing chord.
 - The score has a line for each time through the chords. If the playing chord's place in the row changes, the braid carries on under it on a new line, so a saved score has the chords in the order that they were sung.
 - **A saved score names every chord in its braid,** whole, in the order sung, and clear of the other names and the picture's edge. A name moves aside if it has to, with a line to where its chord began, and a line's names shrink if that isn't enough.
-  - There's one limit. If a playing chord was rewritten more than once, and the names don't fit before the next chord, those that have the least of the braid are left out, until they fit or two are left.
+  - There's one limit. If a playing chord was rewritten more than once, in its editor or by typing over it, and the names don't fit before the next chord, those sung most briefly, going by their length in the braid, are left out, until they fit or two are left.
 - **An earlier piece stays until you remove it,** and confirm that. Undo doesn't bring it back. Removing it leaves the piece that's playing alone, so if they're the same, it's kept again when something replaces it. That includes Undo or Redo bringing back another piece, while undoing an ordinary edit adds nothing to Scenes. Pieces that can't be read are announced at each visit until they're removed too, by the last item under Scenes.
 - **A saved piece is never lost to a scene, a link or an earlier piece,** nor to undoing or redoing their opening. If there's no room to keep it under Scenes, it stays saved as it was, and a reload returns to it. The other piece opens and can be changed, and the page says that it isn't being saved.
   - Once there's room, the next change saves both, and any other piece that was replaced meanwhile. Until then those are listed under Scenes, and the page warns that a reload would lose them.
   - Going back to the saved piece, by Undo or from Scenes, takes no room. Removing it from Scenes lets the other be saved in its place.
   - If a piece's last changes couldn't be saved, it's kept both with and without them.
-- Earlier pieces have no names. The score and Undo last only as long as the tab, and a scene or a link begins a new score.
+- Earlier pieces have no names, and may look alike in the list. The score and Undo last only as long as the tab, and a scene or a link begins a new score.
+- The way back from a link is the browser's Back, and a link ends Undo.
+- Changes of tempo with no other edit between them are undone together.
+- A very long route is simplified.
 - **From the start** begins a new performance and a new score, just as the piece's link would. It leaves the piece, Undo, the earlier pieces, Pause and Mute as they are.
-- **On any screen of at least 320 by 320,** by touch or mouse, every diver's lap, Reverse and Remove can be seen and used, and every voice can be read. The page and the two lists scroll if they need to.
+- **On any screen of at least 320 by 320,** by touch or mouse, every diver's lap, Reverse and Remove can be seen and used, and every voice can be read. The page and the two lists scroll if they need to. A narrow screen may clip the longest names on the page.
 
 ### Typed chords
 
@@ -58,7 +61,7 @@ The brief leaves open just what a split is, so these are the page's answers.
 - A chord is a letter from A to G in either case, then at most one of b, ♭, # and ♯, then its kind: nothing for major, or exactly m, sus4, maj7, m7, 7, add9, 6, m7b5 or m7♭5. The page spells it as usual, so A# shows as B♭.
 - **A line is refused whole** if it has any other word, no chords, or more than eight. The box keeps the text, and says why until that's changed. If any word can't be read, it quotes the first such, however many chords there are.
 - Applying is one edit, and leaves the divers, the tempo and the chords' length alone. Applying the chords that the piece has at that moment, however they're spelled, is no edit at all.
-- **A chord that's still in the line counts as moved,** so if it's playing, it plays on. Repeats of a chord are told apart by their neighbors, and then by their places. If the playing chord is gone, whichever now has its place in the row takes over from the same beat, and if none has, the chords begin again.
+- **A chord that's still in the line counts as moved,** so if it's playing, it plays on. Repeats of a chord are told apart by their neighbors, and then by their places, so a line with fewer repeats may drop the playing one. A retyped chord is a new chord. If the playing chord is gone, whichever now has its place in the row takes over from the same beat, and if none has, the chords begin again.
 - The sea plays on while the box is open, and no key in it is a shortcut. If another tab changes the piece meanwhile, the text stays.
 
 ### Recordings
@@ -168,4 +171,4 @@ Several of these follow the first scene's performance, so retuning the school wi
 | score/, paint/ | The braid, and all that's painted on a canvas |
 | app.stet, state/, views/ | The page's vars and markup. Nothing else has any |
 
-It uses Stet's look, icons, sortable, undo, menus, dialog, toasts, tooltips and shortcuts. It leaves out extra/data_table, since the voices and the divers are a few live meters and controls, with nothing to sort or filter. It leaves out extra/panes and extra/gestures too, since the layout is fixed and the sea is never panned or zoomed. Type chords doesn't use combobox or its MultiSelect, since a line is plain text that's taken or refused whole, with nothing to pick.
+It uses Stet's look, icons, sortable, undo, menus, dialog, toasts, tooltips and shortcuts. It leaves out extra/data_table, since the voices and the divers are a few live meters and controls, with nothing to sort or filter. It leaves out extra/panes and extra/gestures too, since the layout is fixed and the sea is never panned or zoomed. Type chords doesn't use combobox or its MultiSelect, since a line is plain text that's taken or refused whole, with nothing to pick. The warning that something isn't saved is no toast, since it has to go as soon as there's been a save, and only a toast with an extra button can be taken back.

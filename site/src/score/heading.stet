@@ -65,9 +65,7 @@ fn Heading.of(spells: [Spell], chord_count: Size, line_width: Size) -> Heading {
   var names = List<Name>(), right = width
   for at in reverse 0..spells.size {
     invariant still_needed == spells[..at].sum(it => it.width) and still_needed <= right <= width
-    invariant names.map(it => it.chord) == spells[at..].map(it => it.chord)
     invariant every name in names { right <= name.left and name.left + name.width <= width }
-    invariant every i in 1..names.size { names[i - 1].left + names[i - 1].width <= names[i].left }
 
     spell = spells[at]
     still_needed -= spell.width

@@ -91,7 +91,7 @@ The sea moves in steps, 30 a second. These rules hold at every step of every pie
 - **The root stays where it is in a tie.** Any other voice changes its place for only three reasons: to take the root, to move into the first seven places, or to leave a doubled note for one that would be unsung.
 - **A voice whose group has ended is held until it's a beat old,** and no longer. It keeps its last size, side and place, and is given the current chord's note for that place.
 - **Rearranging the chords never cuts off the one that's playing.** If it's still in the piece, it keeps its beat, plays to its end and leads to the chord that's now after it. That it's still known as the same chord after a drag, Add chord or Remove chord is only tested.
-- **The playhead is always in one of the chords, and a step carries on from just where it is.** An edit only changes its beat by taking away both the playing chord and its place, and then the first chord is on its first beat. That the row shows the playhead's beat while paused is only tested.
+- **The playhead is always in one of the chords, and a step carries on from just where it is.** An edit leaves it the same share of the way through a chord, unless the playing chord and its place in the row have both gone. Then it's at the start of the first. That the row shows the playhead's beat while paused is only tested.
 
 These are claimed in site/src/audio.
 

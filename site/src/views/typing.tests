@@ -201,7 +201,7 @@ test "a playing chord that's still in the line plays on, through Undo and in ano
   tab = open_page()
   wait(9s)
   tab.click("Pause")
-  for line in ["Bm7 Gmaj7", "Em A7 Gmaj7 Bm7", "Bm7 Em A7 Gmaj7 Bm7 C", "Bm7"] {
+  for line in ["Bm7 Gmaj7", "Em A7 Gmaj7 Bm7", "Bm7 Em A7 Gmaj7 Bm7 C", "Gmaj7 Bm7 C", "Bm7"] {
     apply(tab, line)
     expect is_on(tab, "Bm7", 2)
     tab.click("Undo")
@@ -226,6 +226,19 @@ test "if the playing chord is gone, the one in its place takes over, or the chor
   apply(tab, "F")
   wait(400ms)
   expect is_on(tab, "F", 1)
+}
+
+test "a line with fewer repeats may drop the playing one, and then the chords begin again" {
+  set_time_limit(2m)
+  tab = open_page()
+  wait(9s)
+  tab.click("Pause")
+  for line in ["Em A7 Gmaj7 Bm7", "Bm7 Em A7 Gmaj7 Bm7 C"] { apply(tab, line) }
+  expect is_on(tab, "Bm7", 2)
+  apply(tab, "Bm7")
+  expect is_on(tab, "Bm7", 1)
+  tab.click("Undo")
+  expect is_on(tab, "Bm7", 1)
 }
 
 // A touch screen has larger text and buttons.

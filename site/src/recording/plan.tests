@@ -1,11 +1,5 @@
-import ../music/progression { ChordBeats, Progression }
-import ../music/time { Tempo }
+import ../helpers { piece_of }
 import ../scenes { Scene }
-
-fn piece_of(chord_count: Size, chord_beats: ChordBeats, tempo: Tempo) -> Piece {
-  chords = List.filled(chord_count, Chord { root: 0, quality: :major })
-  Piece(Progression.of(chords, chord_beats), tempo)
-}
 
 test "a piece can be recorded as many times as fit in five minutes" {
   longest = [

@@ -1,5 +1,5 @@
 import test_tabs { css, open_tab, wait }
-import ../helpers { chord_names, copied_link, diver_numbers, open_page, pick_scene }
+import ../helpers { chord_names, copied_link, diver_numbers, move_chord, open_page, pick_scene }
 
 with test_tabs
 
@@ -76,8 +76,7 @@ test "the saved score is a picture with a line for each time through the chords"
 test "a link and a scene each begin on their first chord, though they have the same ones" {
   tab = open_page()
   tab.click("Pause")
-  tab.press_in("Move Dadd9", "space")
-  for key in ["right", "right", "space"] { tab.press(key) }
+  move_chord(tab, "Dadd9", 2)
   address = copied_link(tab)
   for _ in 0..2 {
     pick_scene(tab, "First Light")

@@ -1,7 +1,9 @@
 import json
 import random
 import test_tabs { BrowserTab, css, role, wait }
-import ../helpers { apply, chord_names, diver_numbers, open_page, pick_scene }
+import ../helpers {
+  apply, chord_names, diver_numbers, earlier_chords, link_to, open_page, pick_scene, saved_piece,
+}
 
 with test_tabs
 
@@ -98,7 +100,7 @@ type Move = compose | try_scene | open_link | reopen_last | undo | redo | reload
 
 // Each piece that's composed here gets a tempo of its own, faster than any scene's.
 fn own_tempo(tab: BrowserTab) -> Int? {
-  own = try json.try_decode<Piece>(try tab.stored(:local, "piece"))
+  own = try saved_piece(tab)
   if own.tempo > 76 { own.tempo } else { none }
 }
 
@@ -116,7 +118,7 @@ test "a composed piece only goes when it's rewritten, whatever else is done" {
     match move {
       :compose => tab.type("Tempo", "{77 + i}")
       :try_scene => pick_scene(tab, "Slow Tide")
-      :open_link => tab.visit("/#{link.fragment_for(Scene.carousel.piece())}")
+      :open_link => tab.visit(link_to(Scene.carousel.piece()))
       :reopen_last => {
         tab.click("Scenes")
         for key in ["end", "up", "enter"] { tab.press(key) }
@@ -220,16 +222,27 @@ test "a list of earlier pieces that's been cut short is announced, and set aside
   expect earlier_tempos(tab) == [99] and tab.stored(:local, "shelf.unread") == cut
 }
 
-fn bin_of(tempo: Int) -> Text { "Remove Dadd9 Bm7 Gmaj7 Asus4, with 2 divers at {tempo} bpm" }
+fn first_light_at(tempo: Int) -> Text { "Dadd9 Bm7 Gmaj7 Asus4, with 2 divers at {tempo} bpm" }
+
+// This leaves the page asking whether to remove it.
+fn press_bin(tab: BrowserTab, description: Str) {
+  tab.click("Scenes")
+  tab.click("Remove {description}")
+}
+
+fn remove_earlier(tab: BrowserTab, description: Str, answer: Str = "Remove") {
+  press_bin(tab, description)
+  tab.click(answer)
+}
 
 test "an earlier piece is removed only once that's confirmed, and the one that's playing plays on" {
   set_time_limit(2m)
   tab = open_page()
   keep_pieces(tab, [81, 82, 83])
   wait(8s)
-  for target in ["Scenes", bin_of(82), "Cancel"] { tab.click(target) }
+  remove_earlier(tab, first_light_at(82), answer: "Cancel")
   expect earlier_tempos(tab) == [81, 82, 83]
-  for target in ["Scenes", bin_of(82), "Remove"] { tab.click(target) }
+  remove_earlier(tab, first_light_at(82))
   expect earlier_tempos(tab) == [81, 83] and tab.is_visible("2 groups on Bm7")
   tab.reload()
   expect earlier_tempos(tab) == [81, 83] and tab.value("Tempo") == "66"
@@ -254,13 +267,10 @@ test "the piece that was asked about is the one removed, whatever another tab do
   set_time_limit(2m)
   (tab, other) = (open_page(), open_page())
   keep_pieces(tab, [81, 82, 83])
-  for target in ["Scenes", bin_of(82)] { tab.click(target) }
+  press_bin(tab, first_light_at(82))
   wait(200ms)
   keep_pieces(other, [84])
-  if each(false, true) {
-    for target in ["Scenes", bin_of(82), "Remove"] { other.click(target) }
-  }
-
+  if each(false, true) { remove_earlier(other, first_light_at(82)) }
   tab.click("Remove")
   wait(200ms)
   expect earlier_tempos(tab) == [84, 81, 83] and earlier_tempos(other) == [84, 81, 83]
@@ -269,22 +279,11 @@ test "the piece that was asked about is the one removed, whatever another tab do
 test "a piece that can't be read is announced until it's removed" {
   tab = open_with_second_of_three_damaged()
   for (answer, is_announced) in [("Cancel", true), ("Remove", false)] {
-    for target in ["Scenes", "Remove 1 unreadable piece", answer] { tab.click(target) }
+    remove_earlier(tab, "1 unreadable piece", answer: answer)
     tab.reload()
     expect tab.screen().contains("couldn't be read") == is_announced
     expect earlier_tempos(tab) == [81, 83]
   }
-}
-
-fn earlier_chords(tab: BrowserTab) -> List<Text> {
-  tab.click("Scenes")
-  listed = tab.texts(css(".earlier b"))
-  tab.press("escape")
-  listed
-}
-
-fn remove_earlier(tab: BrowserTab, description: Str) {
-  for target in ["Scenes", "Remove {description}", "Remove"] { tab.click(target) }
 }
 
 test "a piece is kept again when Undo or Redo brings back another" {
@@ -310,10 +309,7 @@ test "undoing and redoing ordinary edits adds nothing to Scenes" {
   expect earlier_chords(tab).is_empty()
 }
 
-fn saved_in(tab: BrowserTab) -> Piece {
-  text = tab.stored(:local, "piece") else return Scene.first_light.piece()
-  json.try_decode<Piece>(text) else panic("the page saves what it can read")
-}
+fn own_piece_in(tab: BrowserTab) -> Piece { saved_piece(tab) else Scene.first_light.piece() }
 
 fn listed_in(tab: BrowserTab) -> List<Piece> {
   text = tab.stored(:local, "shelf") else return []
@@ -325,7 +321,7 @@ data Openings { undos: List<Bool> = [], redos: List<Bool> = [] }
 
 // Makes a move at random, and returns whether that put another piece in the saved one's place.
 fn move_at_random(tab: BrowserTab, edit openings: Openings, edit chance: random.Rng) -> Bool {
-  (before, is_shared) = (saved_in(tab), tab.address().contains("piece"))
+  (before, is_shared) = (own_piece_in(tab), tab.address().contains("piece"))
   roll = chance.below(10)
   if roll < 4 and openings.undos.pop() is some(is_opening) {
     tab.click("Undo")
@@ -342,7 +338,7 @@ fn move_at_random(tab: BrowserTab, edit openings: Openings, edit chance: random.
   if roll == 6 and not is_shared {
     var sent = Scene.carousel.piece()
     sent.tempo = 80 + chance.below(20)
-    tab.visit("/#{link.fragment_for(sent)}")
+    tab.visit(link_to(sent))
     openings = Openings {}
     return false
   }
@@ -362,7 +358,7 @@ fn move_at_random(tab: BrowserTab, edit openings: Openings, edit chance: random.
     tab.click("Reverse diver 1")
   }
 
-  if saved_in(tab) == before { return false }
+  if own_piece_in(tab) == before { return false }
   if is_shared { openings.undos.push(true) }
   openings.undos.push(is_opening)
   openings.redos.clear()
@@ -377,7 +373,7 @@ test "Scenes gains the saved piece just when another takes its place, however th
   for _ in 0..30 {
     // As far as this tab can tell, another has removed them all.
     if chance.below(2) == 0 { tab.store(:local, "shelf", none) }
-    (before, listed) = (saved_in(tab), listed_in(tab))
+    (before, listed) = (own_piece_in(tab), listed_in(tab))
     is_replaced = move_at_random(tab, edit openings, edit chance)
     wait(200ms)
     can_be_opened = listed.has(before) or Scene.all.any(scene => scene.piece() == before)
@@ -419,7 +415,7 @@ test "with no room, undoing a scene goes back to the saved piece, and ends the w
   expect chord_names(tab) == ["Em", "A7"] and earlier_tempos(tab).is_empty()
   expect tab.count(role(:alert)) == 0
   tab.click("Redo")
-  expect tab.is_visible(not_saved) and saved_in(tab).tempo == 91
+  expect tab.is_visible(not_saved) and saved_piece(tab)?.tempo == 91
 }
 
 test "a piece that's listed under Scenes but isn't saved is announced" {
@@ -465,7 +461,7 @@ test "a removal that can't be saved is announced, and the piece stays listed" {
   tab = open_page()
   keep_pieces(tab, [81])
   tab.set_storage_full(true)
-  for target in ["Scenes", bin_of(81), "Remove"] { tab.click(target) }
+  remove_earlier(tab, first_light_at(81))
   expect tab.is_visible("This browser wouldn't remove that.") and earlier_tempos(tab) == [81]
 }
 
@@ -486,5 +482,5 @@ test "a scene that couldn't be saved doesn't later replace another tab's first p
   open_page().type("Tempo", "91")
   wait(200ms)
   tab.type("Tempo", "72")
-  expect saved_in(tab).tempo == 72 and earlier_tempos(tab) == [91]
+  expect saved_piece(tab)?.tempo == 72 and earlier_tempos(tab) == [91]
 }

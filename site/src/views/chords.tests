@@ -1,11 +1,14 @@
 import test_tabs { BrowserTab, css, wait }
-import ../helpers { apply, chord_names, open_page, pick_scene }
+import ../helpers { apply, chord_names, is_on, move_chord, open_page, pick_scene, playing }
 
 with test_tabs
 
 fn open_chord(tab: BrowserTab, name: Str) { tab.click(css(".chord", text: name)) }
 
-fn playing(tab: BrowserTab) -> List<Text> { tab.texts(css(`.chord[aria-current="true"]`)) }
+fn remove_chord(tab: BrowserTab, name: Str) {
+  open_chord(tab, name)
+  tab.click("Remove chord")
+}
 
 test "a chord that's rewritten while it plays is sung at once" {
   tab = open_page()
@@ -23,9 +26,9 @@ test "the tempo and the chords' length set when the next chord comes" {
   tab.type("Length of a chord", "4 beats a chord")
   expect tab.is_visible("40 bpm")
   wait(5s)
-  expect playing(tab) == ["Dadd9"] and tab.count(css(".struck")) == 4
+  expect is_on(tab, "Dadd9", 4)
   wait(2s)
-  expect playing(tab) == ["Bm7"] and tab.count(css(".struck")) == 1
+  expect is_on(tab, "Bm7", 1)
 }
 
 test "sliding the tempo is one step to undo" {
@@ -47,11 +50,7 @@ test "every chord but one can be removed, even the one that's playing while it's
   wait(8s)
   tab.click("Pause")
   expect playing(tab) == ["Bm7"]
-  for name in ["Asus4", "Gmaj7", "Bm7"] {
-    open_chord(tab, name)
-    tab.click("Remove chord")
-  }
-
+  for name in ["Asus4", "Gmaj7", "Bm7"] { remove_chord(tab, name) }
   expect playing(tab) == ["Dadd9"] and tab.texts(css(".voices b"))[0] == "D3"
   open_chord(tab, "Dadd9")
   expect tab.is_disabled("Remove chord")
@@ -59,28 +58,9 @@ test "every chord but one can be removed, even the one that's playing while it's
 
 test "a chord can be moved along the progression" {
   tab = open_page()
-  tab.press_in("Move Dadd9", "space")
-  for key in ["right", "right", "space"] { tab.press(key) }
+  move_chord(tab, "Dadd9", 2)
   expect chord_names(tab) == ["Bm7", "Gmaj7", "Dadd9", "Asus4"]
   expect tab.texts(css(".voices b")) == ["D3"]
-}
-
-fn remove_chord(tab: BrowserTab, name: Str) {
-  open_chord(tab, name)
-  tab.click("Remove chord")
-}
-
-fn move_chord(tab: BrowserTab, name: Str, places: Int) {
-  tab.press_in("Move {name}", "space")
-  for _ in 0..places.abs() {
-    tab.press(if places < 0 { "left" } else { "right" })
-  }
-
-  tab.press("space")
-}
-
-fn is_on(tab: BrowserTab, name: Str, beat: Int) -> Bool {
-  playing(tab) == [name] and tab.count(css(".struck")) == beat
 }
 
 test "a chord plays on when an earlier one is removed, and when that's undone" {

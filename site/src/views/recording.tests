@@ -1,21 +1,11 @@
 import test_tabs { BrowserTab, becomes_true, css, wait }
-import ../helpers { chord_names, copied_link, open_page, pick_scene }
-import ../link
-import ../music/chord { Chord }
-import ../music/progression { ChordBeats, Progression }
-import ../music/time { Tempo }
-import ../piece { Piece }
+import ../helpers { chord_names, copied_link, link_to, open_page, pick_scene, piece_of }
 import ../recording/helpers as files { MidiNote, midi_of, read_midi, wav_of }
 import ../scenes { Scene }
 
 with test_tabs
 
 const times_field = "Times through the chords"
-
-fn open_piece(chord_count: Size, chord_beats: ChordBeats, tempo: Tempo) -> BrowserTab {
-  chords = List.filled(chord_count, Chord { root: 0, quality: :major })
-  open_page(address: "/#{link.fragment_for(Piece(Progression.of(chords, chord_beats), tempo))}")
-}
 
 fn offered(tab: BrowserTab) -> List<Text> { tab.texts(css(".choices option")) }
 fn one_to(last: Size) -> List<Text> { List.filled_by(last, i => "{i + 1}") }
@@ -42,13 +32,13 @@ test "it offers as many times as fit in five minutes, and says how long they las
   tab.click("MIDI")
   expect tab.is_visible("It lasts 4:51.")
 
-  exact = open_piece(5, 4, 60)
+  exact = open_page(address: link_to(piece_of(5, 4, 60)))
   exact.click("Save recording")
   exact.type(times_field, "15")
   expect offered(exact) == one_to(15)
     and exact.is_visible("It lasts 5:00, and then fades for 4 seconds.")
 
-  longest = open_piece(8, 16, 40)
+  longest = open_page(address: link_to(piece_of(8, 16, 40)))
   longest.click("Save recording")
   expect offered(longest) == ["1"]
     and longest.is_visible("It lasts 3:12, and then fades for 4 seconds.")
@@ -115,7 +105,7 @@ test "the page says so if a sixteenth place is left out, and not if there are fi
     files.piece_with_fifteen_places()
   }
 
-  tab = open_page(address: "/#{link.fragment_for(piece)}")
+  tab = open_page(address: link_to(piece))
   start(tab, "MIDI", 2)
   expect read_midi(downloaded(tab)).size == 1 + 15
   expect tab.is_visible("MIDI has room for 15 parts, so later ones were left out.") == is_too_many

@@ -1,8 +1,6 @@
-import json
 import random
 import test_tabs { BrowserTab, css, wait }
-import ../helpers { diver_numbers, drag_through, open_page, sea_scale }
-import ../piece { Piece }
+import ../helpers { diver_numbers, drag_through, open_page, saved_piece, sea_scale }
 
 with test_tabs
 
@@ -66,8 +64,8 @@ test "the pen keeps its corners while it's put down, until Escape abandons them"
 }
 
 fn last_route(tab: BrowserTab) -> Route {
-  text = tab.stored(:local, "piece") else panic("the piece was saved")
-  json.decode<Piece>(text).divers.last()?.route else panic("there's a diver")
+  piece = saved_piece(tab) else panic("the piece was saved")
+  piece.divers.last()?.route else panic("there's a diver")
 }
 
 test "the keys draw the same route as the pointer, whatever its shape" {

@@ -1,5 +1,5 @@
 import test_tabs { BrowserTab, TestColor, css, wait }
-import ../helpers { open_page, pick_scene }
+import ../helpers { move_chord, open_page, pick_scene }
 
 with test_tabs
 
@@ -68,11 +68,10 @@ test "the playhead keeps time, and a new scene begins on a clean score" {
 
 test "the braid carries on under a chord that's moved to the front, or to the end" {
   set_time_limit(2m)
-  (keys, start) = each((["left"].list(), 0.0), (["right", "right"].list(), 0.75))
+  (places, start) = each((-1, 0.0), (2, 0.75))
   tab = open_page()
   wait(9s)
-  tab.press_in("Move Bm7", "space")
-  for key in keys + ["space"] { tab.press(key) }
+  move_chord(tab, "Bm7", places)
   wait(2s)
   expect is_red(color_near(tab, start + 0.07, b2)) and is_red(color_near(tab, start + 0.11, b2))
   expect color_near(tab, start + 0.04, b2).a == 0 and color_near(tab, start + 0.135, b2).a == 0

@@ -1,14 +1,14 @@
 import test_tabs { BrowserTab, becomes_true, css, open_blank_tab, wait }
-import ../helpers { apply, chord_names, diver_numbers, open_page, pick_scene }
-import ../link
+import ../helpers {
+  apply, chord_names, diver_numbers, earlier_chords, is_on, link_to, move_chord, open_page,
+  pick_scene,
+}
 import ../recording/helpers as files { MidiNote, read_midi }
 import ../scenes { Scene }
 
 with test_tabs
 
 const field = "Line of chords"
-
-fn link_to(scene: Scene) -> Text { "/#{link.fragment_for(scene.piece())}" }
 
 fn paused_at_start(tab: BrowserTab) -> BrowserTab {
   tab.click("Pause")
@@ -33,20 +33,20 @@ fn offered_line(tab: BrowserTab) -> Text {
 }
 
 test "the chords that a shared piece already has are no edit, however they're spelled" {
-  tab = paused_at_start(open_page(address: link_to(:night_dive)))
+  address = link_to(Scene.night_dive.piece())
+  tab = paused_at_start(open_page(address: address))
   expect offered_line(tab) == "Cm7 Abmaj7 Ebadd9 Bbsus4 Gm"
   for line in ["Cm7 Abmaj7 Ebadd9 Bbsus4 Gm", "cm7, G#maj7, D#add9, a♯sus4, gm"] {
     apply(tab, line)
     wait(200ms)
-    expect tab.address() == link_to(:night_dive) and tab.is_disabled("Undo")
+    expect tab.address() == address and tab.is_disabled("Undo")
     expect tab.stored(:local, "piece") is none
   }
 }
 
 test "nor are they after a chord has been dragged, and Redo outlasts them" {
   tab = paused_at_start(open_page())
-  tab.press_in("Move Dadd9", "space")
-  for key in ["right", "space"] { tab.press(key) }
+  move_chord(tab, "Dadd9", 1)
   tab.click("Add chord")
   tab.click("Undo")
   apply(tab, "bm7 dadd9 gmaj7 asus4")
@@ -100,10 +100,6 @@ fn press_each(tab: BrowserTab, text: Str) {
   for key in text.chars {
     tab.press(if key == ' ' { "space" } else { "{key}" })
   }
-}
-
-fn is_on(tab: BrowserTab, name: Str, beat: Int) -> Bool {
-  tab.texts(css(`.chord[aria-current="true"]`)) == [name] and tab.count(css(".struck")) == beat
 }
 
 test "the sea plays on through typing, which sets off no shortcut, and Escape abandons it" {
@@ -170,14 +166,13 @@ test "typed chords are recorded, with the divers and timing that the piece had" 
 test "typing over a shared piece makes it one's own, and keeps the one that was" {
   tab = paused_at_start(open_page())
   tab.click("Add chord")
-  tab.visit(link_to(:carousel))
+  tab.visit(link_to(Scene.carousel.piece()))
   apply(tab, "C6 F")
   wait(200ms)
   expect not tab.address().contains("piece")
   tab.reload()
   expect chord_names(tab) == ["C6", "F"] and diver_numbers(tab) == ["1", "2", "3"]
-  tab.click("Scenes")
-  expect tab.texts(css(".earlier b")) == ["Dadd9 Bm7 Gmaj7 Asus4 Dsus4"]
+  expect earlier_chords(tab) == ["Dadd9 Bm7 Gmaj7 Asus4 Dsus4"]
 }
 
 test "the text outlasts another tab's changes, and is applied to the piece as it then is" {
@@ -246,7 +241,7 @@ fn open_phone(has_touch: Bool) -> BrowserTab {
   tab = open_blank_tab()
   if has_touch { tab.add_touch_screen() }
   tab.set_reduced_motion(true)
-  tab.visit(link_to(:slow_tide))
+  tab.visit(link_to(Scene.slow_tide.piece()))
   tab.set_frame_rate(5)
   tab.resize(360, 640)
   tab

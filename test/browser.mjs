@@ -53,6 +53,13 @@ export function holdTheSea() {
   }
 }
 
+// A set-up that keeps each file that the page downloads, in `downloads`.
+export function keepDownloads() {
+  const { createObjectURL } = URL
+  window.downloads = []
+  URL.createObjectURL = blob => (downloads.push(blob), createObjectURL(blob))
+}
+
 async function open(send, address, setUps) {
   const { targetId } = await send("Target.createTarget", { url: "about:blank" })
   const { sessionId } = await send("Target.attachToTarget", { targetId, flatten: true })
@@ -71,12 +78,22 @@ async function open(send, address, setUps) {
   }
 
   await send("Page.navigate", { url: address }, sessionId)
-  return {
+  const page = {
     run,
     press: name => until(`pressed ${name}`, () => run(press, name), true),
     set: (name, value) => until(`set ${name} to ${value}`, () => run(set, name, value), true),
     texts: selector => run(texts, selector),
     swim: seconds => run(seconds => window.swim(seconds), seconds),
+    downloadCount: () => run(() => downloads.length),
+    async openScene(title) {
+      for (const name of ["Scenes", title]) await page.press(name)
+    },
+    // The box is still open if it refused the last line.
+    async applyLine(line) {
+      if ((await page.texts(".typing")).length === 0) await page.press("Type chords")
+      await page.set("Line of chords", line)
+      await page.press("Apply")
+    },
     async reload() {
       await run(() => { window.isLeaving = true })
       await send("Page.reload", {}, sessionId)
@@ -87,6 +104,7 @@ async function open(send, address, setUps) {
     hide: () => send("Target.createTarget", { url: "about:blank" }),
     show: () => send("Target.activateTarget", { targetId }),
   }
+  return page
 }
 
 // These three run in the page.

@@ -8,7 +8,8 @@ await withPage({ setUps: [installEar], files: earFiles }, async page => {
   const notes = async () => notesIn(await record(page, 0.5))
   const isSinging = async () => (await notes()).length > 0
 
-  for (const name of ["Listen", "Scenes", "Still Water"]) await page.press(name)
+  await page.press("Listen")
+  await page.openScene("Still Water")
   await until("the school sings the first root", notes, ["C3"])
   await page.press("Pause")
   await until("a paused sea is silent", notes, [])

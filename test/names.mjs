@@ -1,8 +1,8 @@
 #!/usr/bin/env node
 // Edits the playing chord, and reads the chords' names back from the saved score.
 import assert from "node:assert/strict"
-import { holdTheSea, withPage } from "./browser.mjs"
-import { namesOn, saveScore, watchTheSheet } from "./sheet.mjs"
+import { withPage } from "./browser.mjs"
+import { namesOn, saveScore, sheetSetUps } from "./sheet.mjs"
 
 // This runs in the page. It presses a button in the playing chord's editor, and returns the name of
 // the chord that's then playing.
@@ -22,8 +22,8 @@ async function editPlaying(label) {
 // Makes each edit to the playing chord at its time, and gives the names on the score at the end.
 async function namesAfter(scene, edits, end) {
   let names
-  await withPage({ setUps: [holdTheSea, watchTheSheet] }, async page => {
-    for (const name of ["Scenes", scene]) await page.press(name)
+  await withPage({ setUps: sheetSetUps }, async page => {
+    await page.openScene(scene)
     let now = 0
     for (const [seconds, label] of edits) {
       await page.swim(seconds - now)
@@ -48,7 +48,7 @@ assert.match(await namesAfter("Still Water", flurry, 20), /^C( C7)?( Cm7)?( Cmaj
 
 // Eight chords have the least room. Each lasts twelve fifths of a second here, and is rewritten at
 // some of those fifths: in the first line once, to a long name, and then up to four times.
-await withPage({ setUps: [holdTheSea, watchTheSheet] }, async page => {
+await withPage({ setUps: sheetSetUps }, async page => {
   let seed = 7
   const below = limit => (seed = (seed * 48271) % 2147483647) % limit
   const take = list => list.splice(below(list.length), 1)[0]
@@ -57,9 +57,8 @@ await withPage({ setUps: [holdTheSea, watchTheSheet] }, async page => {
     "Add 9": /add9/, "Half dim.": /m7♭5/,
   }
 
-  for (const name of ["Scenes", "Still Water", "Type chords"]) await page.press(name)
-  await page.set("Line of chords", "C#m7b5 Ebm7b5 F#m7b5 G#m7b5 Bbm7b5 Dadd9 Gmaj7 Am7b5")
-  await page.press("Apply")
+  await page.openScene("Still Water")
+  await page.applyLine("C#m7b5 Ebm7b5 F#m7b5 G#m7b5 Bbm7b5 Dadd9 Gmaj7 Am7b5")
   await page.set("Tempo", 100)
   await page.set("Length of a chord", 4)
 
@@ -99,10 +98,9 @@ await withPage({ setUps: [holdTheSea, watchTheSheet] }, async page => {
 
 // A chord that takes over from one that's removed isn't a rewriting of it, so however many do that,
 // all are named, in smaller letters.
-await withPage({ setUps: [holdTheSea, watchTheSheet] }, async page => {
-  for (const name of ["Scenes", "Still Water", "Type chords"]) await page.press(name)
-  await page.set("Line of chords", "Cm7b5 Fm7b5 Bbm7b5 Ebm7b5")
-  await page.press("Apply")
+await withPage({ setUps: sheetSetUps }, async page => {
+  await page.openScene("Still Water")
+  await page.applyLine("Cm7b5 Fm7b5 Bbm7b5 Ebm7b5")
   const sung = ["Cm7♭5"]
   await page.swim(0.3)
   while (sung.length < 20) {

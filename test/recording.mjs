@@ -4,14 +4,11 @@
 import assert from "node:assert/strict"
 import { readdirSync } from "node:fs"
 import { join } from "node:path"
-import { until, withPage } from "./browser.mjs"
+import { keepDownloads, until, withPage } from "./browser.mjs"
 import { levelsOf } from "./ear.mjs"
 
-// A set-up for the page, which keeps the files that it downloads, and counts its frames.
-function watchThePage() {
-  const { createObjectURL } = URL
-  window.downloads = []
-  URL.createObjectURL = blob => (downloads.push(blob), createObjectURL(blob))
+// A set-up for the page.
+function countFrames() {
   window.frameCount = 0
   const count = () => (frameCount += 1, requestAnimationFrame(count))
   count()
@@ -42,13 +39,13 @@ function choose(format, times) {
   return select.dispatchEvent(new Event("change", { bubbles: true }))
 }
 
-const downloadCount = page => page.run(() => downloads.length)
 const progress = page => page.run(() => document.querySelector("progress")?.value ?? null)
 const playhead = page => page.run(() => document.querySelector(".playhead").style.left)
 const says = async (page, words) => (await page.texts(".toast")).some(it => it.includes(words))
 
-await withPage({ setUps: [watchThePage] }, async page => {
-  for (const name of ["Listen", "Scenes", "Night Dive"]) await page.press(name)
+await withPage({ setUps: [keepDownloads, countFrames] }, async page => {
+  await page.press("Listen")
+  await page.openScene("Night Dive")
   await start(page, "WAV", 7)
   const [place, frames] = [await playhead(page), await page.run(() => frameCount)]
   await until("it shows its progress", async () => (await progress(page)) > 0.2, true)
@@ -68,7 +65,7 @@ await withPage({ setUps: [watchThePage] }, async page => {
   await until("the tempo changes here", () => page.texts(".tempo span"), ["100 bpm"])
   assert.ok(await page.run(() => document.hidden && downloads.length === 0), "it's not done yet")
   await until("it's half done", async () => ((await progress(page)) ?? 1) > 0.5, true)
-  await until("it's saved, and the cancelled one wasn't", () => downloadCount(page), 1)
+  await until("it's saved, and the cancelled one wasn't", page.downloadCount, 1)
   const seconds = (Date.now() - began) / 1000
   assert.ok(seconds < 293.66 / 4, `it took ${seconds} seconds`)
 
@@ -77,7 +74,7 @@ await withPage({ setUps: [watchThePage] }, async page => {
   assert.equal((20 * Math.log10(wav.peak)).toFixed(2), "-1.00")
   const level = name => levelsOf(name, wav.ending).both
   assert.ok(level("G2") > level("C3") + 30, "the root of Gm fades, and that of Cm7 doesn't return")
-  assert.equal(await downloadCount(page), 1)
+  assert.equal(await page.downloadCount(), 1)
   console.log(`ok: 293.66 seconds were recorded in ${seconds}`)
 })
 
@@ -86,22 +83,22 @@ const assets = readdirSync(join(process.env.SITE, "assets"))
 for (const [format, pattern] of [["MIDI", /^worker/], ["WAV", /^worker/], ["WAV", /\.wasm$/]]) {
   const name = `/assets/${assets.find(it => pattern.test(it))}`
   const files = { [name]: "(" }
-  await withPage({ setUps: [watchThePage], files }, async page => {
+  await withPage({ setUps: [keepDownloads], files }, async page => {
     await start(page, format, 1)
     await until(`a ${format} without ${name} fails`, () => says(page, "couldn't make"), true)
-    assert.equal(await downloadCount(page), 0)
+    assert.equal(await page.downloadCount(), 0)
     delete files[name]
     await start(page, format, 1)
-    await until("the next is saved", () => downloadCount(page), 1)
+    await until("the next is saved", page.downloadCount, 1)
   })
 }
 
 // A browser that runs out of room fails only when the sound has been made.
-await withPage({ setUps: [watchThePage] }, async page => {
+await withPage({ setUps: [keepDownloads] }, async page => {
   await page.run(() => {
     window.File = function () { throw new RangeError("no room") }
   })
   await start(page, "WAV", 1)
   await until("a WAV with no room fails", () => says(page, "couldn't make"), true)
-  assert.deepEqual([await downloadCount(page), await progress(page)], [0, null])
+  assert.deepEqual([await page.downloadCount(), await progress(page)], [0, null])
 })

@@ -1,8 +1,8 @@
 #!/usr/bin/env node
 // Page tests can't look inside a PNG. This saves the first scene's score, and reads it back.
 import assert from "node:assert/strict"
-import { holdTheSea, until, withPage } from "./browser.mjs"
-import { namesOn, saveScore, topOf, watchTheSheet } from "./sheet.mjs"
+import { until, withPage } from "./browser.mjs"
+import { namesOn, saveScore, sheetSetUps, topOf } from "./sheet.mjs"
 
 // Where things are on the sheet, in pixels.
 const [left, width, lineHeight] = [90, 2000, 250]
@@ -37,7 +37,7 @@ function plaitsAt(rows, seconds) {
   })
 }
 
-await withPage({ setUps: [holdTheSea, watchTheSheet] }, async page => {
+await withPage({ setUps: sheetSetUps }, async page => {
   await until("the page is ready", () => page.texts(".voices b"), ["D3"])
   await page.swim(39)
   const rows = await saveScore(page)
@@ -79,7 +79,7 @@ await withPage({ setUps: [holdTheSea, watchTheSheet] }, async page => {
 })
 
 // Bm7 gives way at 14.55 seconds, so its place changes twice when it has almost ended.
-await withPage({ setUps: [holdTheSea, watchTheSheet] }, async page => {
+await withPage({ setUps: sheetSetUps }, async page => {
   await until("the page is ready", () => page.texts(".voices b"), ["D3"])
   await page.swim(13.5)
   for (const name of ["Dadd9", "Remove chord"]) await page.press(name)

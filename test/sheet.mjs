@@ -1,14 +1,15 @@
 // Saves the score and reads the picture back, for the scripts beside this file.
 import assert from "node:assert/strict"
-import { until } from "./browser.mjs"
+import { holdTheSea, keepDownloads, until } from "./browser.mjs"
 
 // In pixels.
 export const topOf = line => 270 + 310 * line
 
-// A set-up for the page, which keeps the file that it downloads, and the words that it paints.
-export function watchTheSheet() {
-  const { createObjectURL } = URL
-  URL.createObjectURL = blob => createObjectURL(window.download = blob)
+// A page needs these for its score to be read back.
+export const sheetSetUps = [holdTheSea, keepDownloads, keepWords]
+
+// A set-up that keeps each word that the page paints, in `words`.
+function keepWords() {
   const { fillText } = CanvasRenderingContext2D.prototype
   window.words = []
   CanvasRenderingContext2D.prototype.fillText = function (text, x, y) {
@@ -22,7 +23,7 @@ export function watchTheSheet() {
 // This runs in the page. It gives a row of letters for each row of pixels: a digit for the color of
 // that seat, "w" for white and a space for anything else. A thread may be faded toward the water.
 async function readDownload() {
-  const picture = await createImageBitmap(download)
+  const picture = await createImageBitmap(downloads[0])
   const pen = new OffscreenCanvas(picture.width, picture.height).getContext("2d")
   pen.drawImage(picture, 0, 0)
   const { data } = pen.getImageData(0, 0, picture.width, picture.height)
@@ -46,13 +47,13 @@ async function readDownload() {
 
 export async function saveScore(page) {
   await page.press("Save score")
-  await until("the score is downloaded", () => page.run(() => "download" in window), true)
+  await until("the score is downloaded", page.downloadCount, 1)
   return page.run(readDownload)
 }
 
 // This runs in the page. It paints each word afresh, and returns those with ink the picture lacks.
 async function wordsWithInkMissing() {
-  const picture = await createImageBitmap(download)
+  const picture = await createImageBitmap(downloads[0])
   return words.filter(({ text, length, font, x, y }) => {
     const [left, top] = [Math.floor(x), Math.floor(y) - 40]
     const [found, whole] = [

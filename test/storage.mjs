@@ -36,14 +36,8 @@ const shows = (page, chords, tempo, divers) => until(
   [chords, `${tempo} bpm`, divers],
 )
 
-async function openScene(page, title) {
-  for (const name of ["Scenes", title]) await page.press(name)
-}
-
 async function composeAndFill(page) {
-  await page.press("Type chords")
-  await page.set("Line of chords", "Em A7")
-  await page.press("Apply")
+  await page.applyLine("Em A7")
   await page.set("Tempo", 91)
   await shows(page, "Em A7", 91, 2)
   await page.run(() => leaveRoom(0))
@@ -55,7 +49,7 @@ for (const chords of ["C Am F G", "D"]) {
       const isWarned = async () => /isn't being saved/.test(await page.texts("[role=alert]"))
       await composeAndFill(page)
       if (chords === "D") await page.run(() => openLink(2, "major"))
-      else await openScene(page, "Still Water")
+      else await page.openScene("Still Water")
       await shows(page, chords, 60, 0)
       await page.set("Tempo", 70)
       await shows(page, chords, 70, 0)
@@ -92,7 +86,7 @@ await withPage({ setUps: [refuseStorage] }, async page => {
     ["Still Water", "C Am F G", 60, 0],
     ["First Light", "Dadd9 Bm7 Gmaj7 Asus4", 66, 2],
   ]) {
-    await openScene(page, title)
+    await page.openScene(title)
     await shows(page, chords, tempo, divers)
     await page.set("Tempo", 91)
     await shows(page, chords, 91, divers)
@@ -100,7 +94,7 @@ await withPage({ setUps: [refuseStorage] }, async page => {
 
   for (const name of ["Undo", "Undo"]) await page.press(name)
   await shows(page, "C Am F G", 91, 0)
-  await openScene(page, "Fmaj7 Cadd9")
+  await page.openScene("Fmaj7 Cadd9")
   await shows(page, "Fmaj7 Cadd9", 91, 1)
 })
 

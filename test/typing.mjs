@@ -7,19 +7,15 @@ await withPage({ setUps: [installEar], files: earFiles }, async page => {
   const notes = async () => notesIn(await record(page, 0.5))
   const reason = () => page.texts(".typing [role=alert]")
 
-  async function apply(line) {
-    await page.set("Line of chords", line)
-    await page.press("Apply")
-  }
-
-  for (const name of ["Listen", "Scenes", "Still Water", "Type chords"]) await page.press(name)
-  await apply(`${"Am7 ".repeat(250_000)}X`)
+  await page.press("Listen")
+  await page.openScene("Still Water")
+  await page.applyLine(`${"Am7 ".repeat(250_000)}X`)
   await until("the last word is quoted", reason, ["“X” can't be read as a chord."])
-  await apply("Am7 ".repeat(250_000))
+  await page.applyLine("Am7 ".repeat(250_000))
   await until("there are too many", reason, ["That's too many chords: eight is the most."])
   await until("the sea is heard meanwhile", async () => (await notes()).length > 0, true)
 
-  await apply(`${" | ,".repeat(250_000)}d#m`)
+  await page.applyLine(`${" | ,".repeat(250_000)}d#m`)
   await until("the one chord is applied", () => page.texts(".chord"), ["E♭m"])
   await until("the school sings its root", notes, ["D♯3"])
 })

@@ -85,6 +85,14 @@ async function open(send, address, setUps) {
     texts: selector => run(texts, selector),
     swim: seconds => run(seconds => window.swim(seconds), seconds),
     downloadCount: () => run(() => downloads.length),
+    // Unlike `press`, this uses the mouse. Without that, a menu's item can't ask a question.
+    async click(selector) {
+      await until(`${selector} is there`, async () => (await page.texts(selector)).length, 1)
+      const mouse = { ...(await run(middleOf, selector)), button: "left", clickCount: 1 }
+      for (const type of ["mousePressed", "mouseReleased"]) {
+        await send("Input.dispatchMouseEvent", { type, ...mouse }, sessionId)
+      }
+    },
     async openScene(title) {
       for (const name of ["Scenes", title]) await page.press(name)
     },
@@ -107,7 +115,7 @@ async function open(send, address, setUps) {
   return page
 }
 
-// These three run in the page.
+// These four run in the page.
 function press(name) {
   const buttons = [...document.querySelectorAll("button")]
   const button = buttons.find(it => (it.ariaLabel ?? it.textContent).startsWith(name))
@@ -125,6 +133,12 @@ function set(name, value) {
 
 function texts(selector) {
   return [...document.querySelectorAll(selector)].map(element => element.textContent)
+}
+
+async function middleOf(selector) {
+  await new Promise(requestAnimationFrame)
+  const { x, y, width, height } = document.querySelector(selector).getBoundingClientRect()
+  return { x: x + width / 2, y: y + height / 2 }
 }
 
 function serve(folder, files) {

@@ -43,10 +43,11 @@ async function composeAndFill(page) {
   await page.run(() => leaveRoom(0))
 }
 
+const isWarned = async page => /isn't being saved/.test(await page.texts("[role=alert]"))
+
 for (const chords of ["C Am F G", "D"]) {
   for (const isFreed of [false, true]) {
     await withPage({ setUps: [addTools] }, async page => {
-      const isWarned = async () => /isn't being saved/.test(await page.texts("[role=alert]"))
       await composeAndFill(page)
       if (chords === "D") await page.run(() => openLink(2, "major"))
       else await page.openScene("Still Water")
@@ -54,7 +55,7 @@ for (const chords of ["C Am F G", "D"]) {
       await page.set("Tempo", 70)
       await shows(page, chords, 70, 0)
       assert.equal(await page.run(() => JSON.parse(localStorage.piece).tempo), 91)
-      await until("the page says that this one isn't being saved", isWarned, true)
+      await until("the page says that this one isn't being saved", () => isWarned(page), true)
       if (!isFreed) {
         await page.reload()
         return shows(page, "Em A7", 91, 2)
@@ -62,7 +63,7 @@ for (const chords of ["C Am F G", "D"]) {
 
       await page.run(() => localStorage.removeItem("filler"))
       await page.set("Tempo", 72)
-      await until("the warning goes", isWarned, false)
+      await until("the warning goes", () => isWarned(page), false)
       await page.reload()
       await shows(page, chords, 72, 0)
       await page.press("Scenes")
@@ -71,6 +72,22 @@ for (const chords of ["C Am F G", "D"]) {
     })
   }
 }
+
+// Removing the saved piece makes room for the other, with nothing else freed.
+await withPage({ setUps: [addTools] }, async page => {
+  const warnings = () => page.texts(".unsaved")
+  await composeAndFill(page)
+  await page.openScene("Still Water")
+  await page.set("Tempo", 70)
+  await until("the page says that this one isn't being saved", () => isWarned(page), true)
+  await page.press("Scenes")
+  for (const button of [".earlier .remove", "dialog .danger"]) await page.click(button)
+  await until("the warning goes", warnings, [])
+  await page.reload()
+  await shows(page, "C Am F G", 70, 0)
+  await page.press("Scenes")
+  await until("only the scenes are listed", async () => (await page.texts(".scene")).length, 5)
+})
 
 function refuseStorage() {
   Object.defineProperty(window, "localStorage", {

@@ -1,5 +1,9 @@
 import test_tabs { css, open_tab, wait }
-import ../helpers { chord_names, copied_link, diver_numbers, move_chord, open_page, pick_scene }
+import ../helpers {
+  apply, chord_names, copied_link, diver_numbers, earlier_chords, link_to, move_chord, open_page,
+  pick_scene,
+}
+import ../scenes { Scene }
 
 with test_tabs
 
@@ -29,6 +33,18 @@ test "a link leaves one's own piece alone, and Undo reaches that even after a ch
   expect chord_names(tab).size == 4
   tab.click("Undo")
   expect chord_names(tab) == ["Fmaj7", "Cadd9"]
+}
+
+test "Back returns from a link to one's own piece, with nothing to undo and nothing set aside" {
+  tab = open_page()
+  apply(tab, "Em A7")
+  var sent = Scene.still_water.piece()
+  sent.apply_line("D")
+  tab.visit(link_to(sent))
+  expect chord_names(tab) == ["D"]
+  tab.back()
+  expect chord_names(tab) == ["Em", "A7"] and tab.value("Tempo") == "66"
+  expect tab.is_disabled("Undo") and earlier_chords(tab).is_empty()
 }
 
 test "one's own piece outlasts a change to a link in another tab, which is then closed" {

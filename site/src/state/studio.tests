@@ -429,6 +429,7 @@ test "a piece that's listed under Scenes but isn't saved is announced" {
 test "a saved piece that's removed while it waits for room stays removed" {
   tab = open_with_no_room()
   remove_earlier(tab, "Em A7, with 2 divers at 91 bpm")
+  expect tab.is_visible("Your changes couldn't be saved on this device.")
   tab.set_storage_full(false)
   tab.type("Tempo", "72")
   tab.reload()
@@ -465,12 +466,15 @@ test "a removal that can't be saved is announced, and the piece stays listed" {
   expect tab.is_visible("This browser wouldn't remove that.") and earlier_tempos(tab) == [81]
 }
 
-test "a warning that's dismissed comes back for the next piece" {
+test "a warning that's dismissed comes back for the next piece, even one that Undo brings back" {
   tab = open_with_no_room()
   tab.click(css(".unsaved button"))
   tab.type("Tempo", "71")
   expect not tab.is_visible(not_saved)
   pick_scene(tab, "Slow Tide")
+  expect tab.is_visible(not_saved)
+  tab.click(css(".unsaved button"))
+  tab.click("Undo")
   expect tab.is_visible(not_saved)
 }
 
@@ -483,4 +487,61 @@ test "a scene that couldn't be saved doesn't later replace another tab's first p
   wait(200ms)
   tab.type("Tempo", "72")
   expect saved_piece(tab)?.tempo == 72 and earlier_tempos(tab) == [91]
+}
+
+test "a piece whose last change couldn't be saved is kept both with and without it" {
+  tab = open_page()
+  apply(tab, "Em A7")
+  tab.type("Tempo", "91")
+  tab.set_storage_full(true)
+  tab.click("Add diver")
+  expect tab.is_visible("Your changes couldn't be saved on this device.")
+  tab.set_storage_full(false)
+  pick_scene(tab, "Slow Tide")
+  expect tab.count(css(".unsaved")) == 0
+  tab.reload()
+  expect chord_names(tab) == ["Fmaj7", "Cadd9"] and earlier_chords(tab) == ["Em A7", "Em A7"]
+  tab.click("Scenes")
+  expect tab.texts(css(".earlier small"))
+    == ["Yours, with 3 divers at 91 bpm", "Yours, with 2 divers at 91 bpm"]
+}
+
+test "a saved piece and earlier pieces that can't be read are both announced" {
+  tab = open_page()
+  for key in ["piece", "shelf"] { tab.store(:local, key, "\{") }
+  tab.reload()
+  expect tab.texts(css(".toast")).map(text => text.cut('.').0)
+    == ["Your earlier pieces couldn't be read", "Your saved piece couldn't be read"]
+}
+
+test "changes of tempo are undone together until another edit, which From the start isn't" {
+  tab = open_page()
+  tab.type("Tempo", "41")
+  tab.click("From the start")
+  tab.type("Tempo", "99")
+  tab.click("Add chord")
+  tab.type("Tempo", "80")
+  for (chord_count, tempo) in [(5, "99"), (4, "99"), (4, "66")] {
+    tab.click("Undo")
+    expect chord_names(tab).size == chord_count and tab.value("Tempo") == tempo
+  }
+
+  expect tab.is_disabled("Undo")
+}
+
+test "each route's nudges are undone together, and apart from its removal" {
+  tab = open_page()
+  routes = ["1", "2"].map(number => css(".route:nth-child({number})"))
+  buoys = ["1", "2"].map(number => css(".routes .buoy", text: number))
+  began = routes.map(route => tab.attribute(route, "d"))
+  for _ in 0..2 { tab.press_in(buoys[0], "down") }
+  for _ in 0..2 { tab.press_in(buoys[1], "up") }
+  moved = routes.map(route => tab.attribute(route, "d"))
+  expect moved[0] != began[0] and moved[1] != began[1]
+  tab.press_in(buoys[1], "backspace")
+  expect diver_numbers(tab) == ["1"]
+  for (first, second) in [(moved[0], moved[1]), (moved[0], began[1]), (began[0], began[1])] {
+    tab.click("Undo")
+    expect routes.map(route => tab.attribute(route, "d")) == [first, second]
+  }
 }

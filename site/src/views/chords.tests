@@ -175,3 +175,23 @@ test "a chord that has begun again while paused can be moved like any that's pla
   expect chord_names(tab) == ["E", "D"]
   expect_whole_chord(tab, "D", "E")
 }
+
+test "the playing chord keeps its share of the way when the chords' length changes" {
+  set_time_limit(2m)
+  tab = still_water_paused_at(5250ms)
+  expect is_on(tab, "C", 6)
+  for (length, beat) in [(16, 11), (4, 3), (8, 6)] {
+    tab.type("Length of a chord", "{length} beats a chord")
+    expect is_on(tab, "C", beat)
+  }
+}
+
+test "a chord that takes over from a retyped one plays on when that's undone" {
+  set_time_limit(2m)
+  tab = still_water_paused_at(18500ms)
+  expect is_on(tab, "F", 3)
+  apply(tab, "Am Fmaj7 G")
+  expect is_on(tab, "G", 3)
+  tab.click("Undo")
+  expect chord_names(tab) == ["C", "Am", "F", "G"] and is_on(tab, "G", 3)
+}

@@ -137,6 +137,19 @@ test "it works by keys, and a good line that's abandoned changes nothing" {
   expect chord_names(tab) == ["Em", "A7"] and tab.is_focused("Type chords")
 }
 
+test "a click outside the box closes it, and changes nothing" {
+  tab = paused_at_start(open_page())
+  tab.click("Type chords")
+  tab.type(field, "Em A7")
+  (sea, box) = (tab.bounding_box(css(".sea")), tab.bounding_box(css(".typing")))
+  tab.point_at(css(".typing"), sea.x + 20.0 - box.x, sea.y + 20.0 - box.y)
+  tab.pointer_down()
+  tab.pointer_up()
+  expect tab.count(css("dialog")) == 0 and tab.count(css(".toast")) == 0
+  expect chord_names(tab) == ["Dadd9", "Bm7", "Gmaj7", "Asus4"]
+  expect diver_numbers(tab) == ["1", "2"] and tab.is_disabled("Undo")
+}
+
 test "typed chords are recorded, with the divers and timing that the piece had" {
   set_time_limit(2m)
   tab = paused_at_start(open_page())

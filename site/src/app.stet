@@ -3,10 +3,10 @@ import widgets/dialog
 import widgets/toasts
 import widgets/tooltips
 import ./shelf { Shelf }
-import ./state/studio
 import ./views/divers { Divers }
 import ./views/help { Help, hear_key }
 import ./views/recording { RecordingDialog }
+import ./views/removal
 import ./views/score { Score }
 import ./views/sea { Sea }
 import ./views/top_bar { TopBar }
@@ -17,8 +17,8 @@ import ./views/voices { Voices }
 const config = site.Config { wasm: ["site/src/recording/wav"] }
 
 // Nothing removes an earlier piece without asking.
-claim never uses Shelf.remove except [studio.ask_to_remove]
-claim never uses Shelf.remove_unreadable except [studio.ask_to_remove_unreadable]
+claim never uses Shelf.remove except [removal.ask_to_remove]
+claim never uses Shelf.remove_unreadable except [removal.ask_to_remove_unreadable]
 
 view Page() {
   <main class="instrument dark" on.keydown={hear_key(event)}>

@@ -1,84 +1,27 @@
 // The piece that's being composed, and every way to change it.
-import json
 import router
-import storage
 import extra/undo
-import widgets/dialog
 import widgets/toasts
 import ../link
 import ../music/chord { Chord }
 import ../music/progression { ChordBeats, EntryId }
 import ../music/time { Tempo }
 import ../piece { Diver, DiverNumber, LapBeats, Piece, most_divers }
-import ../scenes { Scene, ready_made_route }
+import ../scenes { ready_made_route }
 import ../sea/route { Route }
 import ../sea/vector { Vector }
-import ../shelf { Shelf, read_shelf }
-
-// Undo would erase another tab's work, so the history starts again whenever that saves.
-live saved = storage.slot(
-  "piece",
-  Scene.first_light.piece(),
-  shows_notice: false,
-  on.outside_change: forget_history(),
-)
+import ./saving
 
 // A piece from a link is only played, and doesn't replace the saved one until it's changed.
 pub live shared = link.piece_in(router.fragment())
 
-// The person's own piece, from when it's opened until there's room to save it in the last one's
-// place.
-var unsaved: Piece? = none
-
-live own_piece = @unsaved else @saved.value
-pub live piece = @shared else @own_piece
-
-// Undo doesn't outlast its tab, so a piece goes here before another takes its place.
-live shelf = storage.slot("shelf", Shelf(), from_text: read_shelf, shows_notice: false)
-
-// Those that are waiting for room on the shelf. The latest comes first.
-var unshelved: List<Piece> = []
-
-pub live earlier_pieces = @unshelved + @shelf.value.pieces.filter(it => not @unshelved.has(it))
-pub live unreadable_count = @shelf.value.unreadable.size
-
-// What a reload would lose.
-pub type Unsaved = whole_piece | changes | earlier_pieces
-
-pub live at_risk: Unsaved? = if @unsaved is not none {
-  :whole_piece
-} else if @saved.has_failed {
-  :changes
-} else if not @unshelved.is_empty() {
-  :earlier_pieces
-} else {
-  none
-}
-
-task report_saved_piece {
-  run while @saved.is_unreadable
-
-  report_unreadable("Your saved piece")
-}
-
-task report_earlier_pieces {
-  restart on @shelf.is_unreadable, @unreadable_count
-
-  if @shelf.is_unreadable { report_unreadable("Your earlier pieces") }
-  if @unreadable_count == 1 { report_unreadable("An earlier piece") }
-  if @unreadable_count > 1 { report_unreadable("{@unreadable_count} earlier pieces") }
-}
-
-// Work may have been lost, so this stays until it's dismissed.
-fn report_unreadable(what: Str) {
-  toasts.show("{what} couldn't be read.", kind: :error, duration: 0s)
-}
+pub live piece = @shared else saving.own_piece
 
 // An edit keeps the number, and opening another piece changes it. That's how Undo and Redo know
 // whether they're bringing back another piece.
 data Draft { piece: Piece, number: Int }
 
-pub var draft_number = 0
+var draft_number = 0
 var history = undo.History<Draft>.new(max_steps: 200)
 
 // Small changes of one kind that come in a row are undone together.
@@ -105,58 +48,12 @@ fn change(make_change: fn(edit Piece), as_part_of: Burst? = none, is_opening: Bo
   go_to(Draft { piece: changed, number: before.number + Int(is_opening) })
 }
 
-fn own_draft() -> Draft { Draft { piece: @own_piece, number: @draft_number } }
+fn own_draft() -> Draft { Draft { piece: saving.own_piece, number: @draft_number } }
 
-// Every change to the person's own piece comes through here.
 fn go_to(draft: Draft) {
-  is_another = draft.number != @draft_number
+  if draft.number == @draft_number { return saving.save_edit(draft.piece) }
   @draft_number = draft.number
-  is_displacing = is_another or @unsaved is not none
-  displaced = if is_displacing { read_stored_piece() } else { none }
-  if displaced is some(stored) { set_aside(stored) }
-  if is_another { set_aside(@own_piece) }
-  shelve_if_there_is_room()
-
-  // Going back to the stored piece takes no room.
-  if is_another and displaced == draft.piece { @unshelved.retain(it => it != draft.piece) }
-  must_wait = displaced is some(stored) and @unshelved.has(stored)
-  if not must_wait { @saved.set(draft.piece) }
-  @unsaved = if must_wait or (is_displacing and @saved.has_failed) { draft.piece } else { none }
-}
-
-// A slot keeps a value that it couldn't save, and then ignores other tabs. So to know what's safe,
-// these two read what's really stored.
-fn read_stored_piece() -> Piece? { json.try_decode<Piece>(try Storage.get(:local, "piece")) }
-
-fn read_stored_shelf() -> Shelf {
-  read_shelf(Storage.get(:local, "shelf") else "") else Shelf()
-}
-
-fn set_aside(replaced: Piece) {
-  if not @unshelved.has(replaced) { @unshelved.insert(0, replaced) }
-}
-
-fn shelve_if_there_is_room() {
-  if @unshelved.is_empty() { return }
-  before = read_stored_shelf()
-  var after = copy before, added = List<Piece>()
-  for waiting in reverse @unshelved {
-    if after.add(waiting) { added.insert(0, waiting) }
-  }
-
-  @unshelved = added
-  if not added.is_empty() and save_shelf(before, after) {
-    @unshelved.clear()
-    toasts.show("The piece that you were composing is kept under Scenes.")
-  }
-}
-
-// Returns false, and leaves the shelf as it was, if that can't be saved.
-fn save_shelf(before: Shelf, after: Shelf) -> Bool {
-  @shelf.set(after)
-  if not @shelf.has_failed { return true }
-  @shelf.set(before)
-  false
+  saving.switch_to(draft.piece)
 }
 
 pub fn undo_change() {
@@ -177,39 +74,6 @@ pub fn forget_history() {
 }
 
 pub fn open(other: Piece) { change(it => it = other, is_opening: true) }
-
-pub action ask_to_remove(earlier: Piece, description: Text) {
-  skip if running
-
-  if not await confirm_removal("Remove this earlier piece?", description) { return }
-  @unshelved.retain(it => it != earlier)
-  remove_from_shelf(it => it.remove(earlier))
-
-  // If that was the stored piece, there's nothing left to wait for.
-  if read_stored_piece() == earlier and @unsaved.take() is some(next) { @saved.set(next) }
-}
-
-pub action ask_to_remove_unreadable(description: Text) {
-  skip if running
-
-  if await confirm_removal("Remove what couldn't be read?", description) {
-    remove_from_shelf(it => it.remove_unreadable())
-  }
-}
-
-fn remove_from_shelf(remove: fn(edit Shelf)) {
-  before = read_stored_shelf()
-  var after = copy before
-  remove(edit after)
-  if after != before and not save_shelf(before, after) {
-    toasts.show("This browser wouldn't remove that.", kind: :error)
-  }
-}
-
-fn confirm_removal(question: Str, description: Str) -> Bool {
-  detail = "{description}. This can't be undone."
-  await dialog.confirm(question, detail: detail, accept: "Remove", is_destructive: true)
-}
 
 // Says so if there's no room.
 pub fn check_room_for_diver() -> Bool {

@@ -4,6 +4,8 @@ import test_tabs { BrowserTab, css, role, wait }
 import ../helpers {
   apply, chord_names, diver_numbers, earlier_chords, link_to, open_page, pick_scene, saved_piece,
 }
+import ../scenes { Scene }
+import ../shelf { read_shelf }
 
 with test_tabs
 

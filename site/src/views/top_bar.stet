@@ -3,11 +3,13 @@ import widgets/menus
 import ../music/spelling { chord_name }
 import ../piece { Piece }
 import ../scenes { Scene }
+import ../state/earlier
 import ../state/player
 import ../state/sharing
 import ../state/speaker
 import ../state/studio
 import ./help { open_help }
+import ./removal
 
 pub view TopBar() {
   <header>
@@ -53,10 +55,10 @@ view SceneMenu() {
         <small>{scene.blurb}</small>
       </menus.MenuItem>
     }
-    for i, piece in studio.earlier_pieces key i { <EarlierPiece piece={piece}/> }
-    if studio.unreadable_count > 0 {
-      pieces = studio.unreadable_count.with_noun("unreadable piece", "unreadable pieces")
-      <menus.MenuItem on.click={studio.ask_to_remove_unreadable(pieces)}>
+    for i, piece in earlier.pieces key i { <EarlierPiece piece={piece}/> }
+    if earlier.unreadable_count > 0 {
+      pieces = earlier.unreadable_count.with_noun("unreadable piece", "unreadable pieces")
+      <menus.MenuItem on.click={removal.ask_to_remove_unreadable(pieces)}>
         <Icon name={icons.trash_2}/>
         "Remove {pieces}"
       </menus.MenuItem>
@@ -76,7 +78,7 @@ view EarlierPiece(piece: Piece) {
     <menus.MenuItem
       class="remove"
       aria-label="Remove {chords}, {details}"
-      on.click={studio.ask_to_remove(piece, "{chords}, {details}")}
+      on.click={removal.ask_to_remove(piece, "{chords}, {details}")}
     >
       <Icon name={icons.trash_2}/>
     </menus.MenuItem>

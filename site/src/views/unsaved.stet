@@ -1,10 +1,11 @@
 // Says what isn't saved, for as long as that's so.
-import ../state/studio { Unsaved }
+import ../state/saving { AtRisk }
 
 pub view UnsavedWarning() {
-  what = studio.at_risk else return
+  what = saving.at_risk else return
 
-  <Warning key="{what.name} {studio.draft_number}" text={explain(what)}/>
+  // A warning that was dismissed comes back if it's about something else, or another piece.
+  <Warning key="{what.name} {saving.switch_count}" text={explain(what)}/>
 }
 
 view Warning(text: Str) {
@@ -17,7 +18,7 @@ view Warning(text: Str) {
   </div>
 }
 
-table explain(what: Unsaved) -> Str {
+table explain(what: AtRisk) -> Str {
   :whole_piece    => "This piece isn't being saved, since the browser has no room for it."
   :changes        => "Your changes couldn't be saved on this device."
   :earlier_pieces => "There's no room to save every piece under Scenes, so a reload would lose some."

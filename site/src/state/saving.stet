@@ -7,15 +7,15 @@ import storage
 import widgets/toasts
 import ../piece { Piece }
 import ../scenes { Scene }
+import ./drafts
 import ./earlier
-import ./studio
 
 // Undo would erase another tab's work, so the history starts again whenever that saves.
 live slot = storage.slot(
   "piece",
   Scene.first_light.piece(),
   shows_notice: false,
-  on.outside_change: studio.forget_history(),
+  on.outside_change: drafts.forget_all(),
 )
 
 // The person's own piece, from when it's opened until it has taken over the slot.

@@ -4,6 +4,7 @@ import router
 import widgets/toasts
 import ../link
 import ../paint/sheet { paint_sheet }
+import ./drafts
 import ./player
 import ./studio
 
@@ -48,7 +49,7 @@ task greet {
     return toasts.show("That link is damaged, so this is your own piece.", kind: :error)
   }
 
-  studio.forget_history()
+  drafts.forget_all()
   player.start_over()
   toasts.show("This piece was shared with you. If you change it, your own is kept under Scenes.")
 }

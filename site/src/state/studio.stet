@@ -1,6 +1,5 @@
 // The piece that's being composed, and every way to change it.
 import router
-import extra/undo
 import widgets/toasts
 import ../link
 import ../music/chord { Chord }
@@ -10,6 +9,7 @@ import ../piece { Diver, DiverNumber, LapBeats, Piece, most_divers }
 import ../scenes { ready_made_route }
 import ../sea/route { Route }
 import ../sea/vector { Vector }
+import ./drafts { Burst }
 import ./saving
 
 // A piece from a link is only played, and doesn't replace the saved one until it's changed.
@@ -17,63 +17,33 @@ pub live shared = link.piece_in(router.fragment())
 
 pub live piece = @shared else saving.own_piece
 
-// An edit keeps the number, and opening another piece changes it. That's how Undo and Redo know
-// whether they're bringing back another piece.
-data Draft { piece: Piece, number: Int }
-
-var draft_number = 0
-var history = undo.History<Draft>.new(max_steps: 200)
-
-// Small changes of one kind that come in a row are undone together.
-type Burst = nudges(DiverNumber) | tempo_changes
-var burst: Burst? = none
-
-pub live can_undo = @history.can_undo()
-pub live can_redo = @history.can_redo()
-
-fn change(make_change: fn(edit Piece), as_part_of: Burst? = none, is_opening: Bool = false) {
+fn change(make_change: fn(edit Piece), as_part_of: Burst? = none) {
   var changed = copy @piece
   make_change(edit changed)
   if changed == @piece { return }
-  var before = own_draft()
   if @shared is some(shared) {
-    // The person's own piece goes in the history, so that Undo can still reach it.
-    @history.record(before)
-    before = Draft { piece: shared, number: before.number + 1 }
-    router.replace("#")
+    leave_link()
+    drafts.record_edit(shared, as_part_of)
+    saving.switch_to(changed)
+  } else {
+    drafts.record_edit(saving.own_piece, as_part_of)
+    saving.save_edit(changed)
   }
-
-  if as_part_of is none or as_part_of != @burst { @history.record(before) }
-  @burst = as_part_of
-  go_to(Draft { piece: changed, number: before.number + Int(is_opening) })
 }
 
-fn own_draft() -> Draft { Draft { piece: saving.own_piece, number: @draft_number } }
-
-fn go_to(draft: Draft) {
-  if draft.number == @draft_number { return saving.save_edit(draft.piece) }
-  @draft_number = draft.number
-  saving.switch_to(draft.piece)
+pub fn open(other: Piece) {
+  if other == @piece { return }
+  replaced = copy @piece
+  if @shared is not none { leave_link() }
+  drafts.record_opening(replaced)
+  saving.switch_to(other)
 }
 
-pub fn undo_change() {
-  var earlier = own_draft()
-  @burst = none
-  if @history.undo(edit earlier) { go_to(earlier) }
+// This counts as opening the link's piece, so that Undo can still reach the person's own.
+fn leave_link() {
+  drafts.record_opening(saving.own_piece)
+  router.replace("#")
 }
-
-pub fn redo_change() {
-  var later = own_draft()
-  @burst = none
-  if @history.redo(edit later) { go_to(later) }
-}
-
-pub fn forget_history() {
-  @history.clear()
-  @burst = none
-}
-
-pub fn open(other: Piece) { change(it => it = other, is_opening: true) }
 
 // Says so if there's no room.
 pub fn check_room_for_diver() -> Bool {

@@ -1,9 +1,9 @@
 // The keyboard's shortcuts, and the dialog that explains them and the page.
 import widgets/dialog
 import widgets/shortcuts { Command }
+import ../state/drafts
 import ../state/player
 import ../state/speaker
-import ../state/studio
 import ./routes { cancel_gesture }
 
 type Shortcut = toggle_sound | toggle_playing | start_over | undo | redo | cancel | help
@@ -28,8 +28,8 @@ pub fn hear_key(event: KeyEvent) {
     :toggle_sound => speaker.toggle()
     :toggle_playing => player.toggle_playing()
     :start_over => player.start_over()
-    :undo => studio.undo_change()
-    :redo => studio.redo_change()
+    :undo => drafts.undo_change()
+    :redo => drafts.redo_change()
     :cancel => cancel_gesture()
     :help => open_help()
   }

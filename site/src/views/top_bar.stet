@@ -3,6 +3,7 @@ import widgets/menus
 import ../music/spelling { chord_name }
 import ../piece { Piece }
 import ../scenes { Scene }
+import ../state/drafts
 import ../state/earlier
 import ../state/player
 import ../state/sharing
@@ -23,10 +24,10 @@ pub view TopBar() {
         <Icon name={icons.link}/>
       </Tool>
       <Tool label="How it works" on.click={open_help()}><Icon name={icons.circle_help}/></Tool>
-      <Tool label="Undo" disabled={not studio.can_undo} on.click={studio.undo_change()}>
+      <Tool label="Undo" disabled={not drafts.can_undo} on.click={drafts.undo_change()}>
         <Icon name={icons.undo_2}/>
       </Tool>
-      <Tool label="Redo" disabled={not studio.can_redo} on.click={studio.redo_change()}>
+      <Tool label="Redo" disabled={not drafts.can_redo} on.click={drafts.redo_change()}>
         <Icon name={icons.redo_2}/>
       </Tool>
       <Tool label="From the start" on.click={player.start_over()}>

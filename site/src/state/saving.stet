@@ -52,7 +52,7 @@ pub fn switch_to(other: Piece) {
 }
 
 // If it's the stored piece that the person gives up, there's nothing left to wait for.
-pub fn remove_earlier(piece: Piece) {
+pub fn discard_earlier(piece: Piece) {
   earlier.remove(piece)
   if read_stored_piece() == piece and @waiting_piece is some(next) { overwrite_slot(next) }
 }

@@ -7,7 +7,7 @@ import ../state/saving
 pub action ask_to_remove(piece: Piece, description: Text) {
   skip if running
 
-  if await confirm("Remove this earlier piece?", description) { saving.remove_earlier(piece) }
+  if await confirm("Remove this earlier piece?", description) { saving.discard_earlier(piece) }
 }
 
 pub action ask_to_remove_unreadable(description: Text) {

@@ -113,14 +113,13 @@ pub fn Performance.step(edit self, piece: Piece) {
   }
 
   @follow(piece)
-  is_over = @playhead.advance(piece.progression, piece.tempo)
-  if is_over or not @braid.leads_to(@playhead.position()) { @braid.start_line() }
+  @playhead.advance(piece.progression, piece.tempo)
   playing = @chord(piece)
   @move_divers(piece)
   @school.swim(piece.divers.map(diver => @position_of(diver)))
   @groups.update(@school.clusters, piece.tempo)
   @choir.follow(@groups.of_fish, playing)
-  @weave(piece)
+  @braid.weave(@playhead, piece.progression, @choir, @groups.of_fish)
   @sustain.follow(@tones(piece), @groups.of_fish, @groups.history.now)
 }
 
@@ -140,16 +139,9 @@ pub fn Performance.follow(edit self, piece: Piece) {
 
   claim @progression == piece.progression
 
-  if @playhead.follow(@progression, piece.progression) { @braid.end_line() }
+  @playhead.follow(@progression, piece.progression)
   @progression = piece.progression
   @rest_absent_divers(piece)
-}
-
-fn Performance.weave(edit self, piece: Piece) {
-  (position, chord_count) = (@playhead.position(), piece.progression.entries.size)
-  if not @braid.is_due(position, chord_count) { return }
-  voices = List.filled_by(school_size, fish => @voice_of(fish))
-  @braid.add_stitch(position, chord_count, piece.progression.entry_at(@playhead), voices)
 }
 
 fn Performance.move_divers(edit self, piece: Piece) {

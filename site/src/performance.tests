@@ -156,7 +156,7 @@ test "the braid has each fish's own seat, through splits and reunions" {
   for _ in 0..20 * 30 {
     performance.step(piece)
     stitch = performance.braid.current.stitches.last() else panic("every line has a stitch")
-    if stitch.position != performance.playhead.position() { continue }
+    if stitch.position() != performance.playhead.position() { continue }
     for tone in performance.tones(piece) {
       for fish, group in performance.groups.of_fish {
         expect (stitch.seats[fish] == tone.seat) == (group == tone.group)
@@ -224,7 +224,7 @@ test "however the chords are rearranged, each is sung in full, and is woven as i
     sung.push(playing.chord)
 
     last = performance.braid.current.stitches.last() else panic("every line has a stitch")
-    steps_unwoven = if last.position == performance.playhead.position() {
+    steps_unwoven = if last.position() == performance.playhead.position() {
       0
     } else {
       steps_unwoven + 1
@@ -237,12 +237,12 @@ test "however the chords are rearranged, each is sung in full, and is woven as i
   }
 
   score = lines.values() + [performance.braid.current]
-  named = score.flat_map(line => line.chord_changes().map(stitch => stitch.chord))
+  named = score.flat_map(line => line.chord_changes().map(stitch => stitch.entry.chord))
   expect without_repeats(named) == without_repeats(sung)
   for line in score {
     for i in 1..line.stitches.size {
-      expect 0.0 < line.stitches[i].position - line.stitches[i - 1].position < 0.05
-      expect line.stitches[i].position < F64(line.chord_count)
+      expect 0.0 < line.stitches[i].position() - line.stitches[i - 1].position() < 0.05
+      expect line.stitches[i].position() < F64(line.chord_count)
     }
   }
 }

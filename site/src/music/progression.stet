@@ -164,28 +164,31 @@ fn Progression.find(self, id: EntryId) -> Size? { @entries.find_where(entry => e
 // chords are made longer or shorter. This is a whole chord, and is the pulses in the longest.
 pub const whole_chord = 16 * beat
 
-pub data Playhead { index: Size = 0, into_chord: Int = 0 } where 0 <= into_chord < whole_chord
+// `index` is its chord's place in the row. `restarts` counts the times that the chords have begun
+// again, whether they came to their end or an edit cut them short.
+pub data Playhead { index: Size = 0, into_chord: Int = 0, restarts: Int = 0 }
+  where 0 <= into_chord < whole_chord
 
 // Stays with its chord as the progression is rearranged. If that chord has been removed or
 // rewritten, it keeps its place in the row. An id alone can't say which, since ids are used again.
-// If that place has gone too, it begins the progression again, and returns true.
-pub fn Playhead.follow(edit self, before: Progression, after: Progression) -> Bool {
-  if after.entries == before.entries { return false }
+// If that place has gone too, it begins the progression again.
+pub fn Playhead.follow(edit self, before: Progression, after: Progression) {
+  if after.entries == before.entries { return }
   if after.entries.find(before.entry_at(self)) is some(index) { @index = index }
-  is_over = @index >= after.entries.size
-  if is_over { self = Playhead {} }
-  is_over
+  if @index >= after.entries.size { self = Playhead { restarts: @restarts + 1 } }
 }
 
-// Takes one step, and returns true if that began the progression again.
-pub fn Playhead.advance(edit self, progression: Progression, tempo: Tempo) -> Bool {
+// Takes one step.
+pub fn Playhead.advance(edit self, progression: Progression, tempo: Tempo) {
   claim @index < progression.entries.size
 
   reached = @into_chord + tempo * (16 / progression.chord_beats)
-  index = @index + reached / whole_chord
-  is_over = index >= progression.entries.size
-  self = Playhead { index: if is_over { 0 } else { index }, into_chord: reached % whole_chord }
-  is_over
+  @index += reached / whole_chord
+  @into_chord = reached % whole_chord
+  if @index >= progression.entries.size {
+    @index = 0
+    @restarts += 1
+  }
 }
 
 // Which chord is playing. Until it has followed an edit, the playhead may be past the end of a

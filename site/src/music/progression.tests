@@ -4,12 +4,9 @@ fn majors(roots: [chord.PitchClass], chord_beats: ChordBeats = 4) -> Progression
 
 // Returns how many times the progression began again.
 fn play(edit playhead: Playhead, progression: Progression, steps: Int, tempo: Tempo = 60) -> Int {
-  var repeats = 0
-  for _ in 0..steps {
-    if playhead.advance(progression, tempo) { repeats += 1 }
-  }
-
-  repeats
+  before = playhead.restarts
+  for _ in 0..steps { playhead.advance(progression, tempo) }
+  playhead.restarts - before
 }
 
 test "each chord lasts its beats, and the first follows the last" {
@@ -25,12 +22,13 @@ test "each chord lasts its beats, and the first follows the last" {
 test "a tempo that doesn't divide the beat doesn't drift" {
   var playhead = Playhead {}
   expect play(edit playhead, majors([0, 5]), 4 * 60 * 30, tempo: 70) == 35
-  expect playhead == Playhead {}
+  expect playhead == Playhead { restarts: 35 }
 }
 
 test "if its chord is removed from the end, the playhead goes back to the start" {
   var playhead = Playhead { index: 2, into_chord: 999 }
-  expect playhead.follow(majors([0, 5, 7]), majors([0, 5])) and playhead == Playhead {}
+  playhead.follow(majors([0, 5, 7]), majors([0, 5]))
+  expect playhead == Playhead { restarts: 1 }
 }
 
 // Where each of the first chords has got to, once they've been replaced by the second.

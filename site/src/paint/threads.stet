@@ -17,7 +17,7 @@ pub fn Staff.x_of(self, position: F64) -> F64 { @width * position / F64(@chord_c
 pub fn paint_stitch(pen: CanvasRenderingContext2D, staff: Staff, from: Stitch, to: Stitch) {
   pen.line_width = staff.height / 170.0
   pen.line_cap = :round
-  (left, right) = (staff.x_of(from.position), staff.x_of(to.position))
+  (left, right) = (staff.x_of(from.position()), staff.x_of(to.position()))
   for ply in List.filled_by(ply_count, ply => ply).sorted_by(ply => to.nearness_of(ply)) {
     for seat, fish_in_seat in fish_by_seat(to, ply) {
       pen.stroke_style =
@@ -70,12 +70,12 @@ fn BraidPainter.catch_up(edit self, pen: CanvasRenderingContext2D, staff: Staff,
   for i in first..stitches.size {
     // This leaves the round ends of the stitch before, so that there's no seam.
     left = if i == 1 {
-      staff.x_of(stitches[0].position.floor())
+      staff.x_of(F64(stitches[0].place_in_row()))
     } else {
-      staff.x_of(stitches[i - 1].position) + 1.0
+      staff.x_of(stitches[i - 1].position()) + 1.0
     }
 
-    pen.clear_rect(left, 0, staff.x_of(stitches[i].position) + wiped_pixels - left, staff.height)
+    pen.clear_rect(left, 0, staff.x_of(stitches[i].position()) + wiped_pixels - left, staff.height)
     paint_stitch(pen, staff, stitches[i - 1], stitches[i])
   }
 

@@ -1,10 +1,11 @@
 // The score that a performance leaves behind. Every fish is a thread, which lies at the height of
 // the note that it's singing, and the threads of one group are plaited together.
 import math { tau }
+import ../groups/groups { GroupOfFish }
 import ../groups/partition { FishId, school_size }
-import ../music/choir { Voice }
+import ../music/choir { Choir, Voice }
 import ../music/chord { Chord, Note, Seat, lowest_note }
-import ../music/progression { Entry, EntryId }
+import ../music/progression { Entry, Playhead, Progression }
 
 pub const ply_count = 3
 
@@ -16,16 +17,20 @@ const most_lines = 8
 const ply_thickness = 0.062
 const ply_swing = 0.055
 
-// Where every thread was at one moment. `position` counts chords from the start of the line, and a
-// height is from 0 at the bottom to 1 at the top. A chord keeps its `id` when it's rewritten.
+// What was playing at one moment, and where every thread was. A height is from 0 at the bottom to 1
+// at the top.
 pub data Stitch {
-  position: F64,
-  id: EntryId,
-  chord: Chord,
+  playhead: Playhead,
+  entry: Entry,
   twist: F64,
   heights: List<F64>,
   seats: List<Seat>,
 }
+
+// How many chords it is from the start of its line.
+pub fn Stitch.position(self) -> F64 { @playhead.position() }
+
+pub fn Stitch.place_in_row(self) -> Size { @playhead.index }
 
 // One time through the progression, or a part of one if the playing chord changed its place.
 pub data Line { number: Int, chord_count: Size = 1, stitches: List<Stitch> = [] }
@@ -35,8 +40,8 @@ pub fn Line.chord_changes(self) -> List<Stitch> {
   var changes = List<Stitch>()
   for stitch in @stitches {
     is_same = changes.last() is some(last)
-      and last.chord == stitch.chord
-      and last.position.floor() == stitch.position.floor()
+      and last.entry.chord == stitch.entry.chord
+      and last.place_in_row() == stitch.place_in_row()
     if not is_same { changes.push(stitch) }
   }
 
@@ -49,7 +54,6 @@ data Thread { lead: F64, center: F64, weight: F64 }
 pub type Braid {
   pub readonly finished: List<Line> = [],
   pub readonly current: Line = Line { number: 1 },
-  is_line_ended: Bool = false,
   threads: List<Thread> = [],
   twist: F64 = 0.0,
 }
@@ -58,48 +62,60 @@ pub fn Braid.new() -> Braid { Braid {} }
 
 pub fn Braid.lines(self) -> List<Line> { @finished + [@current] }
 
-// Whatever is sung next needs a new line. That isn't started yet, since the sea may be paused.
-pub fn Braid.end_line(edit self) { @is_line_ended = not @current.stitches.is_empty() }
+// Takes in one step of the performance. An edit can't start a line until then, so any number of
+// them in a paused sea start one at most.
+pub fn Braid.weave(
+  edit self,
+  playhead: Playhead,
+  progression: Progression,
+  choir: Choir,
+  of_fish: GroupOfFish,
+) {
+  chord_count = progression.entries.size
+  if not @current.leads_to(playhead) { @start_line() }
+  if not @current.is_stitch_due(playhead, chord_count) { return }
+  voices =
+    of_fish.map(group => choir.voice_of(group) else panic("every fish counts toward a voice"))
+  @add_stitch(playhead, chord_count, progression.entry_at(playhead), voices)
+}
 
-pub fn Braid.start_line(edit self) {
-  @is_line_ended = false
+// A line ends when the chords begin again, or when the playing chord has another place in the row.
+// That's a jump of a whole chord or more, where a step is far less than half of one.
+fn Line.leads_to(self, playhead: Playhead) -> Bool {
+  last = @stitches.last() else return true
+  playhead.restarts == last.playhead.restarts and 0.0 <= playhead.position() - last.position() < 0.5
+}
+
+fn Braid.start_line(edit self) {
   @finished.push(replace(edit @current, Line { number: @current.number + 1 }))
   if @finished.size >= most_lines { _ = @finished.remove(0) }
 }
 
-// A line only runs forward, a little at a time. If the chords are rearranged, the playhead may jump
-// by a whole chord or more, and then it needs another.
-pub fn Braid.leads_to(self, position: F64) -> Bool {
-  last = @current.stitches.last() else return true
-  not @is_line_ended and 0.0 <= position - last.position < 0.5
-}
-
 // A line has about as many stitches however many chords it has, so the plait is always as tight.
-pub fn Braid.is_due(self, position: F64, chord_count: Size) -> Bool {
-  last = @current.stitches.last() else return true
+fn Line.is_stitch_due(self, playhead: Playhead, chord_count: Size) -> Bool {
+  last = @stitches.last() else return true
   spacing = F64(chord_count) / stitches_per_line
-  (position / spacing).floor() > (last.position / spacing).floor()
+  (playhead.position() / spacing).floor() > (last.position() / spacing).floor()
 }
 
 // `voices` has the voice of each fish.
-pub fn Braid.add_stitch(
+fn Braid.add_stitch(
   edit self,
-  position: F64,
+  playhead: Playhead,
   chord_count: Size,
-  playing: Entry,
+  entry: Entry,
   voices: [Voice],
 ) {
   require voices.size == school_size
 
-  chord = playing.chord
+  chord = entry.chord
   if @threads.is_empty() { @threads = voices.map(voice => Thread.at_rest(voice, chord)) }
   for fish, edit thread in @threads { thread.follow(Thread.at_rest(voices[fish], chord), fish) }
   @current.chord_count = chord_count
   @twist += tau / stitches_per_turn
   @current.stitches.push(Stitch {
-    position,
-    id: playing.id,
-    chord,
+    playhead,
+    entry,
     twist: @twist,
     heights: List.filled_by(school_size, fish => @threads[fish].height(fish, @twist)),
     seats: voices.map(voice => voice.seat),

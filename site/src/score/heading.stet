@@ -27,14 +27,17 @@ fn spells_of(line: Line, width_of: fn(Chord) -> Size) -> List<Spell> {
   var spells = List<Spell>(), run: Size = 0
   for i, stitch in changes {
     first = changes[run]
-    if stitch.id != first.id or stitch.position.floor() != first.position.floor() { run = i }
+    if stitch.entry.id != first.entry.id or stitch.place_in_row() != first.place_in_row() {
+      run = i
+    }
+
     spells.push(Spell {
-      chord: stitch.chord,
+      chord: stitch.entry.chord,
       // A line may begin late in a chord, but the first name is at that chord's start all the same.
-      position: if i == 0 { stitch.position.floor() } else { stitch.position },
-      length: (changes.get(i + 1)?.position else last.position) - stitch.position,
+      position: if i == 0 { F64(stitch.place_in_row()) } else { stitch.position() },
+      length: (changes.get(i + 1) else last).position() - stitch.position(),
       run,
-      width: width_of(stitch.chord),
+      width: width_of(stitch.entry.chord),
     })
   }
 

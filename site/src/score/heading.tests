@@ -1,5 +1,6 @@
-import ../music/progression { EntryId }
+import ../music/progression { Entry, EntryId }
 import ./braid { Stitch }
+import ./helpers { playhead_at }
 
 // Each is a position, an entry's id and a chord's root. The last only ends the line.
 fn line_of(chord_count: Size, stitches: [(F64, EntryId, chord.PitchClass)]) -> Line {
@@ -7,9 +8,8 @@ fn line_of(chord_count: Size, stitches: [(F64, EntryId, chord.PitchClass)]) -> L
     number: 1,
     chord_count,
     stitches: stitches.map(((position, id, root)) => Stitch {
-      position,
-      id,
-      chord: Chord { root, quality: :major },
+      playhead: playhead_at(position),
+      entry: Entry { id, chord: Chord { root, quality: :major } },
       twist: 0.0,
       heights: [],
       seats: [],

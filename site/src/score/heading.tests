@@ -40,6 +40,11 @@ test "a chord that's rewritten again and again loses its briefest names, if they
   expect set_out(line_of(8, rewrites + [(1.0, 1, 5)])).map(it => it.0) == [1, 4, 5]
 }
 
+test "names that just fill their chord's share of the line fit, and with a pixel less they don't" {
+  line = line_of(3, [(0.0, 0, 0), (0.4, 0, 1), (0.5, 0, 2), (1.0, 1, 3)])
+  expect [900, 899].map(width => Heading.over(line, width, _ => 100).names.size) == [4, 3]
+}
+
 test "chords that took over from one that was removed are all named" {
   line = line_of(8, [(0.0, 0, 0), (0.1, 1, 1), (0.2, 0, 2), (0.3, 1, 3), (0.4, 0, 4), (1.0, 2, 5)])
   expect set_out(line) == List.filled_by(6, i => (i, 100 * i))

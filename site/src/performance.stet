@@ -120,7 +120,7 @@ pub fn Performance.step(edit self, piece: Piece) {
   @groups.update(@school.clusters, piece.tempo)
   @choir.follow(@groups.of_fish, playing)
   @braid.weave(@playhead, piece.progression, @choir, @groups.of_fish)
-  @sustain.follow(@tones(piece), @groups.of_fish, @groups.history.now)
+  @sustain.follow(@tones(piece), @groups.of_fish, @now())
 }
 
 // Takes in any change to the piece, with no time passing.
@@ -167,6 +167,9 @@ fn Performance.position_of(self, diver: Diver) -> Vector {
 pub fn Performance.position_after(self, diver: Diver, piece: Piece, steps: F64) -> Vector {
   diver.route.position_at(@laps[diver.number - 1] + steps * laps_per_step(diver, piece))
 }
+
+// How many pulses it has been playing for.
+pub fn Performance.now(self) -> Int { @groups.history.now }
 
 pub fn Performance.voice_of(self, fish: FishId) -> Voice {
   @choir.voice_of(@groups.of_fish[fish]) else panic("every fish counts toward a voice")

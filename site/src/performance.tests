@@ -72,7 +72,7 @@ test "fish that lose their voice in a crowded sea aren't given a new one within 
   for _ in 0..120 * 30 {
     before = copy performance.groups
     performance.step(piece)
-    (of_fish, now) = (performance.groups.of_fish, performance.groups.history.now)
+    (of_fish, now) = (performance.groups.of_fish, performance.now())
     for group in Set.of(before.of_fish) {
       if of_fish.has(group) { continue }
       all_fish = List<FishId>.filled_by(school_size, fish => fish)

@@ -43,12 +43,13 @@ pub fn Cue.of(performance: Performance, piece: Piece, volume_percent: Int) -> Cu
 
 pub fn Cue.sounding(self) -> List<Tone> { @tones + @held.map(life => life.tone) }
 
-// `fish` is one of the group's own. Once the group has gone, that shows which one it has joined.
-data Part { group: GroupId, fish: FishId, singer: Singer }
+// A singer, with the group that it follows. `fish` is one of the group's own. Once the group has
+// gone, that shows which one it has joined.
+data Follower { group: GroupId, fish: FishId, singer: Singer }
 
 pub type Synth {
   sample_rate: F64,
-  parts: List<Part> = [],
+  followers: List<Follower> = [],
   beat: Int = 0,
   wanted_volume: F64 = 0.0,
   volume: F64 = 0.0,
@@ -63,41 +64,43 @@ pub fn Synth.follow(edit self, cue: Cue) {
 
   // Every tone has a singer, and no singer aims at anything else, even one that's fading away.
   claim every tone in cue.sounding() {
-    any part in @parts { part.sings(tone) and identical(part.singer.aim, tone) }
+    any follower in @followers {
+      follower.sings(tone) and identical(follower.singer.aim, tone)
+    }
   }
 
-  claim every part in @parts {
-    any tone in cue.sounding() { identical(part.singer.aim, tone) }
+  claim every follower in @followers {
+    any tone in cue.sounding() { identical(follower.singer.aim, tone) }
   }
 
   @wanted_volume = cue.volume
-  for edit part in @parts { part.follow(cue) }
+  for edit follower in @followers { follower.follow(cue) }
   sounding = cue.sounding()
   for i, tone in sounding {
-    invariant every part in @parts { part.is_following(cue) }
+    invariant every follower in @followers { follower.is_following(cue) }
     invariant every done in sounding[..i] {
-      any part in @parts { part.sings(done) }
+      any follower in @followers { follower.sings(done) }
     }
 
-    if @parts.any(part => part.sings(tone)) { continue }
+    if @followers.any(follower => follower.sings(tone)) { continue }
     var singer = Singer(tone)
     if tone.seat != 0 { singer.ring(birth_ring) }
-    @parts.push(Part { group: tone.group, fish: cue.fish_in(tone.group), singer })
+    @followers.push(Follower { group: tone.group, fish: cue.fish_in(tone.group), singer })
   }
 
   if cue.beat != @beat { @ring_in_turn(cue) }
   @beat = cue.beat
 }
 
-fn Part.sings(self, tone: Tone) -> Bool { @group == tone.group and not @singer.is_leaving }
+fn Follower.sings(self, tone: Tone) -> Bool { @group == tone.group and not @singer.is_leaving }
 
-spec fn Part.is_following(self, cue: Cue) -> Bool {
+spec fn Follower.is_following(self, cue: Cue) -> Bool {
   any tone in cue.sounding() {
     identical(@singer.aim, tone) and (@singer.is_leaving or tone.group == @group)
   }
 }
 
-fn Part.follow(edit self, cue: Cue) {
+fn Follower.follow(edit self, cue: Cue) {
   claim @is_following(cue)
 
   if cue.sounding().first_where(tone => @sings(tone)) is some(tone) {
@@ -117,8 +120,8 @@ fn Cue.fish_in(self, group: GroupId) -> FishId {
 // The voices take turns to mark the beat, which makes an arpeggio of whatever they're singing.
 fn Synth.ring_in_turn(edit self, cue: Cue) {
   tone = cue.tones[cue.beat % cue.tones.size]
-  for edit part in @parts {
-    if part.sings(tone) { part.singer.ring(beat_ring) }
+  for edit follower in @followers {
+    if follower.sings(tone) { follower.singer.ring(beat_ring) }
   }
 }
 
@@ -128,8 +131,8 @@ pub fn Synth.fill(edit self, edit block: [F32]) {
 
   if @mix.size != block.size { @mix = List.filled(block.size, 0.0) }
   @mix.fill(0.0)
-  for edit part in @parts { part.singer.add_to(edit @mix, @sample_rate) }
-  @parts.retain(part => not part.singer.is_finished())
+  for edit follower in @followers { follower.singer.add_to(edit @mix, @sample_rate) }
+  @followers.retain(follower => not follower.singer.is_finished())
   for i, sample in @mix {
     @volume = eased(@volume, @wanted_volume, 0.5 / (volume_seconds * @sample_rate))
     block[i] = F32((sample * headroom).tanh() * @volume)

@@ -135,7 +135,7 @@ test "a voice that's fading away isn't taken for a new group with the same id" {
   synth.follow(cue([(144, 48, 100.0)]))
   synth.follow(cue([(72, 48, 100.0), (72, 64, 1100.0)]))
   _ = listen(edit synth, 7.0)
-  expect synth.parts.size == 2 and strength(listen(edit synth, 0.5).right, e4) > 0.02
+  expect synth.followers.size == 2 and strength(listen(edit synth, 0.5).right, e4) > 0.02
 }
 
 test "a reunion slides down through the notes between, and ends in unison" {
@@ -144,7 +144,7 @@ test "a reunion slides down through the notes between, and ends in unison" {
   _ = listen(edit synth, 0.08)
   expect strength(listen(edit synth, 0.12).left, a3) > 0.01
   _ = listen(edit synth, 6.0)
-  expect synth.parts.size == 1
+  expect synth.followers.size == 1
   expect strength(listen(edit synth, 0.5).left, e4) < 0.001
 }
 
@@ -153,7 +153,7 @@ test "a voice slides to the group that its fish joined, which needn't have the r
   synth.follow(cue([(80, 48, 100.0), (64, 55, 1100.0)]))
   _ = listen(edit synth, 1.0)
   expect strength(listen(edit synth, 0.3).left, c3) > 0.02
-  expect synth.parts.size == 3 and strength(listen(edit synth, 0.3).right, c3) < 0.0005
+  expect synth.followers.size == 3 and strength(listen(edit synth, 0.3).right, c3) < 0.0005
 }
 
 test "the voices take turns to ring on the beat, an octave up" {
@@ -284,7 +284,9 @@ test "every voice sounds until its group has ended and it's a beat old, and no l
 
     for _ in 0..chance.below(3) {
       synth.follow(Cue.of(performance, piece, 100))
-      aims = synth.parts.filter(part => not part.singer.is_leaving).map(part => part.singer.aim)
+      aims = synth.followers
+        .filter(follower => not follower.singer.is_leaving)
+        .map(follower => follower.singer.aim)
       expect aims.sorted_by(tone => tone.group) == due_to_sound(listed, performance, piece)
       if aims.size > performance.choir.voices.size { cues_with_a_wait += 1 }
     }
@@ -295,7 +297,7 @@ test "every voice sounds until its group has ended and it's a beat old, and no l
 
 // The note that each singer aims at, and whether it's sliding away.
 fn singers(synth: Synth) -> List<(Int, Bool)> {
-  synth.parts.map(part => (part.singer.aim.note, part.singer.is_leaving))
+  synth.followers.map(follower => (follower.singer.aim.note, follower.singer.is_leaving))
 }
 
 test "a new performance ends the wait" {

@@ -185,7 +185,7 @@ fn new_seat(staying: [Voice], seated: [Voice], chord: Chord) -> Seat {
   claim every voice in staying + seated { voice.seat != result }
 
   voices = staying + seated
-  for seat in 1..=chord.quality.harmony().size {
+  for seat in 1..chord.note_count() {
     if not is_sung(voices, chord, seat) { return seat }
   }
 
@@ -235,7 +235,7 @@ fn with_chord_filled_out(voices: [Voice], chord: Chord) -> List<Voice> {
   claim doubles_only_when_full(result, chord)
 
   var filled = voices.list()
-  for seat in 1..=chord.quality.harmony().size {
+  for seat in 1..chord.note_count() {
     invariant are_distinct(filled) and have_only_left_doubles(voices, filled, chord)
     invariant every was in voices { is_sung(filled, chord, was.seat) }
     invariant is_filled_out_below(filled, chord, seat)

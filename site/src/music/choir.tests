@@ -17,7 +17,7 @@ fn follow_sizes(edit choir: Choir, sizes: [Size], chord: Chord = c_major) {
 
 fn seats(choir: Choir) -> List<Int> { choir.voices.map(voice => voice.seat) }
 
-test "a new voice takes the lowest free seat, and the others stay in theirs" {
+test "a new voice takes the note that a reunion left unsung, and the others keep their seats" {
   var choir = Choir()
   follow_sizes(edit choir, [100, 44])
   follow_sizes(edit choir, [90, 10, 44])

@@ -74,7 +74,11 @@ pub spec fn Chord.has(self, note: Int) -> Bool {
     or any interval in @quality.harmony() { note % 12 == (@root + interval.semitones) % 12 }
 }
 
-// How many seats have a note to themselves. Any more voices than that have to double one.
+// How many notes it has, with the root, and counting all of a note's octaves as one. The first so
+// many seats have one each. Claims count them for themselves, so they don't share a slip here.
+pub fn Chord.note_count(self) -> Size { 1 + @quality.harmony().size }
+
+// How many seats have a pitch to themselves. Any more voices than that have to share one.
 pub fn Chord.seat_count(self) -> Size {
   claim result >= 7
 

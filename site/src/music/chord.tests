@@ -22,5 +22,10 @@ test "each quality has the notes of its name" {
   ]
 }
 
+test "a triad has three notes, and the other chords have four" {
+  counts = Quality.all.map(quality => Chord { root: 0, quality }.note_count())
+  expect counts == [3, 3, 3, 4, 4, 4, 4, 4, 4]
+}
+
 expect frequency(69) == 440.0
 expect frequency(48).is_near(130.81, 0.01)

@@ -58,7 +58,7 @@ test "any chords come back from their line, with any separators" (chords: List<C
   }
 }
 
-// This lists all that the ticket's words allow, with none of the reader's code.
+// This lists all that README.md's rules for typed chords allow, with none of the reader's code.
 fn all_spellings() -> Map<Text, Chord> {
   kinds: List<(Str, Quality)> = [
     ("", :major), ("m", :minor), ("sus4", :suspended), ("maj7", :major_seventh),

@@ -2,7 +2,7 @@ import ./chord { Interval, Quality }
 
 fn spelled(root: chord.PitchClass, quality: Quality) -> Text {
   chord = Chord { root, quality }
-  notes = List.filled_by(1 + quality.harmony().size, seat => note_name(chord, seat))
+  notes = List.filled_by(chord.note_count(), seat => note_name(chord, seat))
   "{chord_name(chord)}: {notes.join(" ")}"
 }
 

@@ -16,7 +16,7 @@ import ./swimmers { paint_diver, paint_snapper }
 pub data Frame { performance: read Performance, piece: read Piece, tones: [Tone], step_share: F64 }
 
 fn Frame.beats(self) -> F64 {
-  (F64(@performance.groups.history.now) + @step_share * F64(@piece.tempo)) / F64(beat)
+  (F64(@performance.now()) + @step_share * F64(@piece.tempo)) / F64(beat)
 }
 
 // The painter remembers each fish's color, so that it can fade from one to the next.

@@ -11,7 +11,7 @@ const longest_frame_ms = 250.0
 pub var performance = Performance(studio.piece)
 
 // This counts the performances, so that a drawing can tell when it has to begin again.
-pub var take_number = 1
+pub var performance_number = 1
 pub var is_playing = not Window.matches_media("(prefers-reduced-motion: reduce)")
 
 // How much of the next step has gone by. Drawings look that far ahead, so they move at every frame.
@@ -25,7 +25,7 @@ pub live beat = @performance.playhead.beat_in_chord(studio.piece.progression)
 pub fn start_over() {
   @performance = Performance(studio.piece)
   @step_share = 0.0
-  @take_number += 1
+  @performance_number += 1
 }
 
 pub fn toggle_playing() { @is_playing = not @is_playing }

@@ -84,5 +84,5 @@ view Choice(entry: Entry, choice: Chord, label: Str) {
 
 // The notes are in the order that voices take them.
 fn spelled_out(chord: Chord) -> Text {
-  List.filled_by(1 + chord.quality.harmony().size, seat => pitch_name(chord, seat)).join(" · ")
+  List.filled_by(chord.note_count(), seat => pitch_name(chord, seat)).join(" · ")
 }

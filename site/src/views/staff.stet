@@ -16,14 +16,14 @@ pub view Staff() {
     for entry in entries {
       <Rules chord={entry.chord} is_playing={entry.id == player.entry_id}/>
     }
-    <canvas key={player.take_number} on.mount={await animate(element)}></canvas>
+    <canvas key={player.performance_number} on.mount={await animate(element)}></canvas>
     <span class="playhead" style.left="{100.0 * across}%"></span>
   </div>
 }
 
 view Rules(chord: Chord, is_playing: Bool) {
   <div class="rules" class.playing={is_playing}>
-    for seat in 0..=chord.quality.harmony().size {
+    for seat in 0..chord.note_count() {
       <span style.bottom="{(100.0 * height_of(chord.note_for(seat))).round_to(1)}%">
         <small style.margin-left="{seat * 18}%">{note_name(chord, seat)}</small>
       </span>

@@ -219,21 +219,21 @@ pub fn Performance.held(self, piece: Piece) -> List<Life> {
   claim never panics
   spec playing = piece.progression.entry_at(@playhead).chord
 
+  // Just those voices are held whose groups have ended, each once. `step` claims for how long.
   claim result.all_distinct(life => life.tone.group)
-  claim every life in result {
-    playing.has(life.tone.note) and not @groups.of_fish.has(life.tone.group)
-  }
-
-  // Each keeps its last size, side and seat, and sings the current chord's note for that seat.
+  claim every life in result { not @groups.of_fish.has(life.tone.group) }
   claim every was in @sustain.lives {
-    @groups.of_fish.has(was.tone.group) or any life in result {
-      identical(life.tone, Tone { ..was.tone, note: playing.note_for(was.tone.seat) })
-    }
+    @groups.of_fish.has(was.tone.group) or any life in result { life.tone.group == was.tone.group }
   }
 
-  claim every life in result { life.tone.note == playing.note_for(life.tone.seat) }
+  // Each keeps its last size, side and seat, and is given the current chord's note for that seat.
   claim every life in result {
-    any was in @sustain.lives { was.tone.group == life.tone.group and was.fish == life.fish }
+    any was in @sustain.lives {
+      identical(life, Life {
+        ..was,
+        tone: Tone { ..was.tone, note: playing.note_for(was.tone.seat) },
+      })
+    }
   }
 
   @sustain.held(@groups.of_fish, @chord(piece))

@@ -1,14 +1,21 @@
 @import "stet/look";
 
+/* This is --snapper. The build works out the palette, so it can't be given a variable. */
 @palette { color: #ff6f61; gray: cool }
 
 :root {
   --font-heading: "Iowan Old Style", "Palatino Linotype", Palatino, Georgia, serif;
+
+  /* A canvas can't read these, so src/paint/color.stet has them too. */
+  --deep-water-rgb: 4 20 31;
+  --deep-water: rgb(var(--deep-water-rgb));
+  --foam: #eaf6f6;
+  --snapper: #ff6f61;
 }
 
 /* The page is under water, so it's always dark. */
 :root:has(.instrument) {
-  --background: #04141f;
+  --background: var(--deep-water);
   --card: #0a2130;
   --popover: #0d2939;
   --secondary: #143444;
@@ -45,6 +52,9 @@
 .panel > header p { margin: 0; color: var(--muted-foreground); font-size: 0.8rem; }
 .panel h2 { margin: 0; font: italic 500 1.2rem var(--font-heading); letter-spacing: 0; }
 
+.dialog-title { font: italic 500 1.5rem var(--font-heading); }
+form > .dialog-title { margin: 0; }
+
 .buoy {
   display: grid;
   flex: none;
@@ -53,10 +63,10 @@
   height: 1.65rem;
   min-height: 0;
   padding: 0;
-  border: 1.5px solid #eaf6f6;
+  border: 1.5px solid var(--foam);
   border-radius: 50%;
   background: #0d3a52;
-  color: #eaf6f6;
+  color: var(--foam);
   font-size: 0.8rem;
   font-weight: 600;
 }

@@ -3,6 +3,9 @@ import browser
 import math { tau }
 import ./color { Color, deep_water, foam }
 
+// It's made into text once, and not for every fish at every frame.
+const eye_color = deep_water.css()
+
 // `sway` is where the tail is in its stroke, from -1 to 1.
 pub fn paint_snapper(pen: CanvasRenderingContext2D, color: Color, sway: F64) {
   tail = sway * 2.2
@@ -25,7 +28,7 @@ pub fn paint_snapper(pen: CanvasRenderingContext2D, color: Color, sway: F64) {
   pen.bezier_curve_to(5, 4.2, -1, 3.4, -5, 1.2)
   pen.fill()
 
-  pen.fill_style = "#04141f"
+  pen.fill_style = eye_color
   pen.fill_rect(6, -1.3, 1.3, 1.3)
 }
 

@@ -19,14 +19,14 @@
 
 .beats { display: flex; flex: 1; gap: 2px; min-width: 0; overflow: hidden; }
 .beats i { flex: 1; height: 3px; border-radius: 2px; background: #24495b; transition: background 0.25s; }
-.beats .struck { background: #ff6f61; }
+.beats .struck { background: var(--snapper); }
 
 .editor { display: grid; gap: 0.75rem; }
 .roots, .qualities { display: grid; gap: 0.25rem; }
 .roots { grid-template-columns: repeat(6, 1fr); }
 .qualities { grid-template-columns: repeat(3, 1fr); }
 .roots button, .qualities button { padding-inline: 0; }
-.editor [aria-pressed="true"] { background: #ff6f61; color: #04141f; }
+.editor [aria-pressed="true"] { background: var(--snapper); color: var(--deep-water); }
 footer { display: flex; align-items: center; justify-content: space-between; }
 footer p { margin: 0; font: 1rem var(--font-heading); }
 

@@ -1,5 +1,5 @@
 .help { width: min(34rem, 100vw - 2rem); }
-h2 { outline: none; font: italic 500 1.5rem var(--font-heading); }
+h2 { outline: none; }
 p { margin: 0.6rem 0; color: var(--muted-foreground); }
 b { color: var(--foreground); font-weight: 600; }
 button { margin-top: 1rem; }

@@ -38,7 +38,7 @@ pub fn hear_key(event: KeyEvent) {
 pub view Help() {
   if not @is_open { return }
   <dialog.Dialog class="help" aria-label="How it works" on.close={@is_open = false}>
-    <h2 tabindex="-1" autofocus>"How it works"</h2>
+    <h2 class="dialog-title" tabindex="-1" autofocus>"How it works"</h2>
     <p>
       <b>"Draw a loop in the sea,"</b>
       " and a diver swims it in time with the music. The snappers keep clear of divers, so a route "

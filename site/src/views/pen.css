@@ -9,7 +9,7 @@
   padding: 0;
   translate: -50% -50%;
   border-radius: 50%;
-  background: #eaf6f6;
+  background: var(--foam);
   opacity: 0;
   pointer-events: none;
 }

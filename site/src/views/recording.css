@@ -4,6 +4,5 @@
 progress { position: absolute; inset: auto 0.5rem -0.2rem; width: auto; height: 0.3rem; }
 
 .choices { width: min(24rem, 100vw - 2rem); }
-h2 { margin: 0; font: italic 500 1.5rem var(--font-heading); }
 p { margin: 0; color: var(--muted-foreground); }
 small { display: block; color: var(--muted-foreground); }

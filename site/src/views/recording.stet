@@ -37,7 +37,7 @@ pub view RecordingDialog() {
   if not @is_choosing { return }
   <dialog.Dialog class="choices" aria-label="Save a recording" on.close={@is_choosing = false}>
     <form on.submit={confirm()}>
-      <h2>"Save a recording"</h2>
+      <h2 class="dialog-title">"Save a recording"</h2>
       <fieldset>
         <legend>"Kind of file"</legend>
         for format in Format.all {

@@ -3,7 +3,7 @@ svg { position: absolute; inset: 0; width: 100%; height: 100%; }
 
 .route, .stroke {
   fill: none;
-  stroke: #eaf6f6;
+  stroke: var(--foam);
   stroke-linecap: round;
   stroke-linejoin: round;
   vector-effect: non-scaling-stroke;
@@ -23,7 +23,7 @@ svg { position: absolute; inset: 0; width: 100%; height: 100%; }
   touch-action: none;
 }
 
-.buoy:hover { background: #eaf6f6; color: #04141f; }
+.buoy:hover { background: var(--foam); color: var(--deep-water); }
 
 .hint {
   position: absolute;
@@ -33,7 +33,7 @@ svg { position: absolute; inset: 0; width: 100%; height: 100%; }
   color: #c5dde2;
   font-size: 0.875rem;
   text-align: center;
-  text-shadow: 0 0 4px #04141f, 0 0 8px #04141f;
+  text-shadow: 0 0 4px var(--deep-water), 0 0 8px var(--deep-water);
   pointer-events: none;
 }
 

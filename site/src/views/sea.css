@@ -23,7 +23,7 @@ canvas {
   padding: 0.1rem 0.55rem;
   border: 1px solid;
   border-radius: 1rem;
-  background: rgb(4 20 31 / 0.78);
+  background: rgb(var(--deep-water-rgb) / 0.78);
   font: 600 clamp(0.7rem, 1.3vw, 1rem) / 1.4 var(--font-heading);
   white-space: nowrap;
   pointer-events: none;

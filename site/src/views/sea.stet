@@ -39,6 +39,7 @@ fn animate(canvas: HTMLCanvasElement) {
 
 // Rides on a group, and names its note. The list of voices says the same to a screen reader.
 view NoteTag(tone: Tone) {
+  // A style can be given numbers, but not text such as `Color.css` makes.
   color = seat_color(tone.seat)
 
   <span

@@ -11,7 +11,7 @@
 }
 
 canvas { position: absolute; inset: 0; width: 100%; height: 100%; }
-.playhead { position: absolute; inset-block: 0; width: 1px; background: #eaf6f6; opacity: 0.6; }
+.playhead { position: absolute; inset-block: 0; width: 1px; background: var(--foam); opacity: 0.6; }
 
 .rules { position: relative; overflow: hidden; border-left: 1px solid var(--border); transition: background 0.4s; }
 .rules.playing { background: rgb(96 214 226 / 0.05); }
@@ -25,7 +25,7 @@ canvas { position: absolute; inset: 0; width: 100%; height: 100%; }
   translate: 0 -55%;
   padding: 0.1rem 0.25rem;
   border-radius: 0.5rem;
-  background: rgb(4 20 31 / 0.8);
+  background: rgb(var(--deep-water-rgb) / 0.8);
   color: var(--muted-foreground);
   font-size: 0.65rem;
   line-height: 1;

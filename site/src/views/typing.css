@@ -1,5 +1,4 @@
 .typing { width: min(36rem, 100vw - 2rem); padding-bottom: 0; }
-h2 { margin: 0; font: italic 500 1.5rem var(--font-heading); }
 p { margin: 0; overflow-wrap: anywhere; }
 
 /* Any eight chords fit. A longer text scrolls, so that the reason for refusing it stays in sight. */

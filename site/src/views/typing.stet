@@ -40,7 +40,7 @@ view LineBox() {
   // No key leaves a dialog, so nothing that's typed here is a shortcut.
   <dialog.Dialog class="typing" aria-label="Type the chords" on.close={@is_open = false}>
     <form on.submit={apply()}>
-      <h2>"Type the chords"</h2>
+      <h2 class="dialog-title">"Type the chords"</h2>
       // Unlike an input, this wraps, so a phone shows all eight chords.
       <textarea
         id="chord-line"

@@ -22,6 +22,7 @@ pub view Voices() {
 }
 
 view VoiceRow(tone: Tone) {
+  // A style can be given numbers, but not text such as `Color.css` makes.
   color = seat_color(tone.seat)
 
   <li style.color="rgb({color.red} {color.green} {color.blue})">

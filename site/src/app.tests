@@ -1,5 +1,5 @@
-import test_tabs { css, open_blank_tab, wait }
-import ./helpers { diver_numbers, open_page, pick_scene }
+import test_tabs { becomes_true, css, open_blank_tab, wait }
+import ./helpers { chord_names, diver_numbers, open_page, pick_scene }
 
 with test_tabs
 
@@ -9,6 +9,42 @@ test "the school sings the root until the divers split it" {
   expect tab.texts(css(".note-tag")) == ["D3"]
   wait(4s)
   expect tab.texts(css(".note-tag")) == ["D3", "F♯4"]
+}
+
+test "the example in README.md runs as it's shown" {
+  set_time_limit(3m)
+  tab = open_page()
+  pick_scene(tab, "Still Water")
+  expect diver_numbers(tab).is_empty() and chord_names(tab) == ["C", "Am", "F", "G"]
+  for button in ["Listen", "Type chords"] { tab.click(button) }
+  tab.type("Line of chords", "Dm7 G7 Cmaj7")
+  tab.press("enter")
+  for button in ["Add diver", "From the start"] { tab.click(button) }
+  var now = 0
+  for (seconds, summary, voices) in [
+    (1, "Unison on Dm7", "D3 root 144 fish"),
+    (4, "2 groups on Dm7", "D3 root 131 fish, F4 third 13 fish"),
+    (7, "3 groups on Dm7", "D3 root 118 fish, F4 third 13 fish, C4 seventh 13 fish"),
+    (9, "3 groups on G7", "G2 root 118 fish, B3 third 13 fish, F4 seventh 13 fish"),
+    (10, "2 groups on G7", "G2 root 131 fish, B3 third 13 fish"),
+  ] {
+    wait(1s * (seconds - now))
+    now = seconds
+    expect tab.is_visible(summary) and tab.texts(css(".voices li")).join(", ") == voices
+    if seconds == 4 {
+      expect tab.name_of(css(".voices li:nth-child(1) .stage")) == "on the right"
+      expect tab.name_of(css(".voices li:nth-child(2) .stage")) == "on the left"
+    }
+  }
+
+  tab.click("Save recording")
+  expect tab.is_visible("It lasts 0:24, and then fades for 4 seconds.")
+  tab.click("Save")
+  expect becomes_true(1m, () => not tab.downloads().is_empty())
+  file = tab.downloads()[0]
+
+  // A second has 48,000 pairs of two-byte samples, and the header has 44 bytes.
+  expect file.name == "a-chord-of-snappers.wav" and file.body.size == 44 + 28 * 48_000 * 4
 }
 
 test "Pause holds everything still" {

@@ -180,7 +180,12 @@ pub fn Playhead.follow(edit self, before: Progression, after: Progression) {
 
 // Takes one step.
 pub fn Playhead.advance(edit self, progression: Progression, tempo: Tempo) {
-  claim @index < progression.entries.size
+  spec size = progression.entries.size
+  spec moved_to = old @into_chord + tempo * (16 / progression.chord_beats)
+  claim @index < size and @into_chord == moved_to % whole_chord
+  claim if old @index < size {
+    @index == if moved_to < whole_chord { old @index } else { (old @index + 1) % size }
+  }
 
   reached = @into_chord + tempo * (16 / progression.chord_beats)
   @index += reached / whole_chord

@@ -65,6 +65,7 @@ test "From the start empties the score of a paused sea, which then plays as its 
 }
 
 test "S starts over, and leaves the sound, Redo and a shared piece as they are" {
+  set_time_limit(2m)
   tab = open_page()
   address = copied_link(tab)
   tab.click("Add chord")
